@@ -1,0 +1,3 @@
+# Before the Cup Arrives
+
+A card drafting game of linked verse, for the terminal.

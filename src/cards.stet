@@ -1,0 +1,114 @@
+// The deck. There's one card for each pair of themes, except that no card has two seasons.
+
+pub table Theme | is_season: Bool {
+  spring        | true
+  summer        | true
+  autumn        | true
+  winter        | true
+  night         | false
+  water         | false
+  hills         | false
+  travel        | false
+  love          | false
+  temple        | false
+  home          | false
+  birds         | false
+  wind          | false
+  memory        | false
+}
+
+pub table Card  | first: Theme | second: Theme {
+  hazy_moon     | :spring      | :night
+  petal_raft    | :spring      | :water
+  wild_cherry   | :spring      | :hills
+  willow_road   | :spring      | :travel
+  plum_sprig    | :spring      | :love
+  peach_buds    | :spring      | :temple
+  young_greens  | :spring      | :home
+  bush_warbler  | :spring      | :birds
+  paper_kite    | :spring      | :wind
+  old_blossoms  | :spring      | :memory
+  fireflies     | :summer      | :night
+  rice_planting | :summer      | :water
+  thunderheads  | :summer      | :hills
+  straw_hat     | :summer      | :travel
+  scented_fan   | :summer      | :love
+  lotus         | :summer      | :temple
+  bamboo_blinds | :summer      | :home
+  cuckoo        | :summer      | :birds
+  wind_chime    | :summer      | :wind
+  summer_grass  | :summer      | :memory
+  harvest_moon  | :autumn      | :night
+  maple_river   | :autumn      | :water
+  calling_stag  | :autumn      | :hills
+  dewy_sandals  | :autumn      | :travel
+  damp_sleeves  | :autumn      | :love
+  ginkgo_leaves | :autumn      | :temple
+  persimmons    | :autumn      | :home
+  wild_geese    | :autumn      | :birds
+  silver_grass  | :autumn      | :wind
+  last_cricket  | :autumn      | :memory
+  frosty_stars  | :winter      | :night
+  thin_ice      | :winter      | :water
+  snowy_peak    | :winter      | :hills
+  snow_tracks   | :winter      | :travel
+  shared_quilt  | :winter      | :love
+  midnight_bell | :winter      | :temple
+  charcoal_fire | :winter      | :home
+  plovers       | :winter      | :birds
+  north_wind    | :winter      | :wind
+  white_hair    | :winter      | :memory
+  fishing_boats | :night       | :water
+  moonrise      | :night       | :hills
+  grass_pillow  | :night       | :travel
+  long_wait     | :night       | :love
+  stone_lantern | :night       | :temple
+  lamplit_loom  | :night       | :home
+  owl           | :night       | :birds
+  racing_clouds | :night       | :wind
+  old_dream     | :night       | :memory
+  waterfall     | :water       | :hills
+  ferry         | :water       | :travel
+  name_in_sand  | :water       | :love
+  shrine_basin  | :water       | :temple
+  well_bucket   | :water       | :home
+  heron         | :water       | :birds
+  white_sail    | :water       | :wind
+  lost_bridge   | :water       | :memory
+  high_pass     | :hills       | :travel
+  far_ridge     | :hills       | :love
+  hermit        | :hills       | :temple
+  woodsmoke     | :hills       | :home
+  circling_hawk | :hills       | :birds
+  high_pines    | :hills       | :wind
+  ruined_fort   | :hills       | :memory
+  parting       | :travel      | :love
+  pilgrim_staff | :travel      | :temple
+  homecoming    | :travel      | :home
+  inn_rooster   | :travel      | :birds
+  road_dust     | :travel      | :wind
+  exile         | :travel      | :memory
+  secret_vow    | :love        | :temple
+  open_door     | :love        | :home
+  paired_ducks  | :love        | :birds
+  perfume       | :love        | :wind
+  old_letters   | :love        | :memory
+  begging_bowl  | :temple      | :home
+  temple_doves  | :temple      | :birds
+  incense       | :temple      | :wind
+  mossy_grave   | :temple      | :memory
+  sparrows      | :home        | :birds
+  torn_screen   | :home        | :wind
+  doorpost      | :home        | :memory
+  gulls         | :birds       | :wind
+  empty_nest    | :birds       | :memory
+  far_flute     | :wind        | :memory
+}
+
+pub fn Card.has(self, theme: Theme) -> Bool { @first == theme or @second == theme }
+
+pub fn Card.title(self) -> Text { title_of(@name) }
+
+pub fn Theme.title(self) -> Text { title_of(@name) }
+
+fn title_of(name: Str) -> Text { name[..1].upper_ascii() + name[1..].replace("_", " ") }

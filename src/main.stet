@@ -1,0 +1,49 @@
+// cup [--seed N]
+//
+// Before the Cup Arrives, a card drafting game of linked verse.
+import cli
+import io
+import screen_io { ScreenIo }
+import terminal
+import extra/term_ui as ui
+import ./app { App }
+import ./view
+
+// Before the Cup Arrives: a card drafting game of linked verse.
+data Options {
+  seed: u32?,  // deal the same cards as an earlier game
+}
+
+Options is cli.Cli { seed as "--seed N" }
+
+// A seed that's chosen for the player is short enough to pass on to a friend.
+const fresh_seeds = 1_000_000
+
+// How long the program has to finish after a signal such as SIGTERM.
+const time_to_stop = 5s
+
+// Takes over the terminal, runs the view until it ends, and then puts the terminal back.
+fn run_on_screen(edit app: App) -> ui.Ending {
+  (ending, received) = terminal.full_screen(time_to_stop, screen => with ScreenIo = screen.io() {
+    ui.run(edit app, (edit draft, edit provider) => with ui.View = edit provider {
+      view.show(edit draft)
+    })
+  })
+
+  // If a signal stopped the program, it exits by that signal once main has returned.
+  if received is some(signal) { Signals.exit_with_signal(signal) }
+  ending
+}
+
+fn main() -> u8 {
+  options = cli.read<Options>("cup") catch e { return cli.report(e) }
+  var app = App.new(options.seed else u32(Random.below(fresh_seeds)))
+  ending = run_on_screen(edit app) catch e {
+    return io.report(1, "cup: can't use the terminal: {e}")
+  }
+
+  match ending {
+    :quit => 0
+    :interrupted => 130  // as a shell reports Ctrl-C
+  }
+}
