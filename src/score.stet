@@ -1,0 +1,95 @@
+// What a link scores, and why. A score is worked out from its reason, so the two can't disagree.
+import ./cards { Card, Theme }
+import ./link { carries, has_theme }
+
+pub const link_points = 3
+pub const flow_points = 2
+pub const fresh_points = 1
+
+pub data Reason {
+  // The themes that the verse shares with the last verse.
+  links: List<Theme>,
+  // For each image that shares a theme with the image just before it, that theme. The first image
+  // comes after the last verse's final one.
+  flows: List<Theme>,
+  // The verse's themes that the last verse doesn't have.
+  fresh: List<Theme>,
+}
+
+spec fn connects(one: Card, other: Card) -> Bool {
+  one.first == other.first
+    or one.first == other.second
+    or one.second == other.first
+    or one.second == other.second
+}
+
+spec fn flows_at(verse: [Card], last: [Card], at: Int) -> Bool {
+  if at == 0 {
+    verse.size > 0 and last.size > 0 and connects(verse[0], last[last.size - 1])
+  } else {
+    0 < at < verse.size and connects(verse[at], verse[at - 1])
+  }
+}
+
+pub spec fn points_by_the_rules(verse: [Card], last: [Card]) -> Int {
+  3 * Theme.all.count(theme => carries(verse, theme) and carries(last, theme))
+    + 2 * range_list(0, verse.size).count(at => flows_at(verse, last, at))
+    + Theme.all.count(theme => carries(verse, theme) and not carries(last, theme))
+}
+
+// Different cards have at most one theme in common.
+fn common_theme(one: Card, other: Card) -> Theme? {
+  claim (result is not none) == connects(one, other)
+  claim if result is some(theme) { carries([one], theme) and carries([other], theme) }
+
+  if other.has(one.first) { return one.first }
+  if other.has(one.second) { one.second } else { none }
+}
+
+fn flows_of(verse: [Card], last: [Card]) -> List<Theme> {
+  claim result.size == range_list(0, verse.size).count(at => flows_at(verse, last, at))
+
+  var flows = List<Theme>()
+  for at, card in verse {
+    previous: Card? = if at == 0 { last.last() } else { verse[at - 1] }
+    if previous is some(image) and common_theme(card, image) is some(theme) { flows.push(theme) }
+  }
+
+  flows
+}
+
+pub fn reason_for(verse: [Card], last: [Card]) -> Reason {
+  claim result.points() == points_by_the_rules(verse, last)
+  claim every theme in Theme.all {
+    result.links.has(theme) == (carries(verse, theme) and carries(last, theme))
+      and result.fresh.has(theme) == (carries(verse, theme) and not carries(last, theme))
+  }
+
+  Reason {
+    links: Theme.all.filter(theme => has_theme(verse, theme) and has_theme(last, theme)),
+    flows: flows_of(verse, last),
+    fresh: Theme.all.filter(theme => has_theme(verse, theme) and not has_theme(last, theme)),
+  }
+}
+
+pub fn Reason.points(self) -> Int {
+  link_points * @links.size + flow_points * @flows.size + fresh_points * @fresh.size
+}
+
+// As in "+7 = 3 link (Love) + 2 flow (Love) + 2 fresh (Home Memory)".
+pub Reason is Shown {
+  fn text(self) -> Text {
+    terms = [
+      term("link", link_points, @links),
+      term("flow", flow_points, @flows),
+      term("fresh", fresh_points, @fresh),
+    ]
+
+    "+{@points()} = {terms.filter_map(each => each).join(" + ")}"
+  }
+}
+
+fn term(name: Str, points_each: Int, themes: [Theme]) -> Text? {
+  if themes.is_empty() { return none }
+  "{points_each * themes.size} {name} ({themes.map(theme => theme.title()).join(" ")})"
+}
