@@ -1,0 +1,79 @@
+// The poem so far, and who wrote each verse.
+import ./cards { Card }
+import ./link { Fault, is_allowed }
+import ./score { Reason, points_by_the_rules }
+
+pub table Seat | title: Str {
+  you          | "You"
+  komachi      | "Komachi"
+  narihira     | "Narihira"
+  shonagon     | "Shonagon"
+}
+
+// The host's opening verse has no author.
+pub data Verse { author: Seat?, cards: List<Card> }
+
+pub type Chain { pub readonly verses: List<Verse> } where verses.size >= 1
+  claim every at in 1..@verses.size {
+    is_allowed(
+      @verses[at].cards,
+      @verses[at - 1].cards,
+      if at > 1 { @verses[at - 2].cards } else { [] },
+    )
+  }
+
+pub fn Chain.new(take opening: List<Card>) -> Chain {
+  Chain { verses: [Verse { author: none, cards: opening }] }
+}
+
+// The verse that the next one has to link to.
+pub fn Chain.last(self) -> read Verse { @verses[@verses.size - 1] }
+
+// The cards that the next verse has to leave behind.
+pub fn Chain.before_last(self) -> [Card] {
+  if @verses.size > 1 { @verses[@verses.size - 2].cards } else { [] }
+}
+
+pub fn Chain.fault(self, cards: [Card]) -> Fault? {
+  link.fault(cards, @last().cards, @before_last())
+}
+
+pub fn Chain.add(edit self, author: Seat, cards: [Card]) {
+  claim succeeds == is_allowed(cards, (old self).last().cards, (old self).before_last())
+  claim @verses == if succeeds { old @verses + [Verse { author, cards }] } else { old @verses }
+
+  if @fault(cards) is some(fault) { fail fault }
+  @verses.push(Verse { author, cards })
+}
+
+// Returns why a verse scored what it did. The opening verse isn't scored.
+pub fn Chain.reason_at(self, at: Size) -> Reason {
+  require 1 <= at < @verses.size
+  claim result.points() == points_by_the_rules(@verses[at].cards, @verses[at - 1].cards)
+
+  score.reason_for(@verses[at].cards, @verses[at - 1].cards)
+}
+
+spec fn points_at(verses: [Verse], at: Int, seat: Seat) -> Int {
+  if 1 <= at < verses.size and verses[at].author == seat {
+    points_by_the_rules(verses[at].cards, verses[at - 1].cards)
+  } else {
+    0
+  }
+}
+
+pub fn Chain.points_of(self, seat: Seat) -> Int {
+  claim result == range_list(1, @verses.size).sum(at => points_at(@verses, at, seat))
+
+  var points = 0
+  for at in 1..@verses.size {
+    if @verses[at].author == seat { points += @reason_at(at).points() }
+  }
+
+  points
+}
+
+// Poets with the same points share the prize.
+pub fn Chain.leaders(self) -> List<Seat> {
+  Seat.all.filter(seat => Seat.all.all(other => @points_of(other) <= @points_of(seat)))
+}
