@@ -1,0 +1,150 @@
+// A game in progress. Every poet, human or not, changes it only through these moves.
+import random
+import ./cards { Card }
+import ./chain { Chain, Seat }
+
+pub const breaths_per_cup = 6
+pub const stream_size = 5
+pub const hand_limit = 5
+
+// The host begins with one of these, so that the poem opens in one season.
+const openings: [[Card; 3]; 4] = [
+  [:hazy_moon, :petal_raft, :heron],
+  [:fireflies, :rice_planting, :fishing_boats],
+  [:silver_grass, :wild_geese, :gulls],
+  [:snowy_peak, :woodsmoke, :charcoal_fire],
+]
+
+const starting_hand = 3
+
+pub data Poet {
+  hand: List<Card>,
+  // The breaths spent on this cup. Everyone waits for a cup to pass, so each one starts level.
+  spent: Size = 0,
+  // When this poet last moved. It breaks a tie in time, for whoever has waited longest.
+  moved_at: Size = 0,
+}
+
+pub type Refusal =
+  | not_your_turn
+  | no_such_card
+  | out_of_reach
+  | hand_full
+  | hand_not_full
+  | must_draft
+
+pub type Game {
+  // This is private, so that no rival can look at it. Its first card is the next to be floated.
+  deck: List<Card>,
+  // The nearest card comes first.
+  pub readonly stream: List<Card>,
+  pub readonly poets: [Poet; 4],
+  pub readonly chain: Chain,
+  // The poet who has just drafted. It's their turn until they end it.
+  pub readonly drafter: Seat? = none,
+  moves: Size = 0,
+}
+  claim every card in Card.all { @copies_of(card) == 1 }
+  claim every poet in @poets {
+    poet.spent <= breaths_per_cup and poet.hand.size <= hand_limit
+  }
+
+spec fn copies_in(cards: [Card], card: Card) -> Int { cards.count(each => each == card) }
+
+spec fn Game.copies_of(self, card: Card) -> Int {
+  copies_in(@deck, card)
+    + copies_in(@stream, card)
+    + @poets.sum(poet => copies_in(poet.hand, card))
+    + @chain.verses.sum(verse => copies_in(verse.cards, card))
+}
+
+fn deal(edit deck: List<Card>, count: Size) -> List<Card> {
+  require count <= deck.size
+  claim result.size == count
+  claim every card in Card.all {
+    copies_in(deck, card) + copies_in(result, card) == copies_in(old deck, card)
+  }
+
+  deck.split_off(deck.size - count)
+}
+
+pub fn Game.new(seed: u32) -> Game {
+  var rng = random.new(seed)
+  opening = openings[rng.below(openings.size)]
+  var deck = Card.all.filter(card => not opening.has(card))
+  rng.shuffle(edit deck)
+  stream = deal(edit deck, stream_size)
+  poets = [
+    Poet { hand: deal(edit deck, starting_hand) },
+    Poet { hand: deal(edit deck, starting_hand) },
+    Poet { hand: deal(edit deck, starting_hand) },
+    Poet { hand: deal(edit deck, starting_hand) },
+  ]
+
+  Game { deck, stream, poets, chain: Chain.new(copy opening[..]) }
+}
+
+pub fn Game.poet(self, seat: Seat) -> read Poet { @poets[Int(seat)] }
+
+pub fn Poet.breaths_left(self) -> Int { breaths_per_cup - @spent }
+
+// The breaths that it takes to reach a place in the stream, where 0 is the nearest.
+pub fn cost_of(place: Size) -> Int { place + 1 }
+
+pub fn Poet.can_reach(self, place: Size) -> Bool { cost_of(place) <= @breaths_left() }
+
+pub fn Game.next_to_draft(self) -> Seat? {
+  Seat.all.min_by(seat => (@poet(seat).spent, @poet(seat).moved_at))
+}
+
+pub fn Game.turn(self) -> Seat? { @drafter else @next_to_draft() }
+
+// A poet who has just drafted may go straight on, if they've still spent the least time.
+pub fn Game.may_draft(self, seat: Seat) -> Bool { @turn() == seat and @next_to_draft() == seat }
+
+// Returns why this poet can't take the card at `place`, whatever is in their hand.
+pub fn Game.draft_refusal(self, seat: Seat, place: Size) -> Refusal? {
+  if not @may_draft(seat) { return :not_your_turn }
+  if place >= @stream.size { return :no_such_card }
+  if @poet(seat).can_reach(place) { none } else { :out_of_reach }
+}
+
+// Takes a card from the stream. A poet with a full hand names a card to let go, which goes under
+// the deck.
+pub fn Game.draft(edit self, seat: Seat, place: Size, released: Card? = none) {
+  claim if fails { identical(self, old self) }
+  claim if succeeds {
+    every other in Seat.all { (old self).poet(seat).spent <= (old self).poet(other).spent }
+  }
+
+  claim if succeeds {
+    @poet(seat).spent == (old self).poet(seat).spent + place + 1
+      and @poet(seat).hand.has((old @stream)[place])
+  }
+
+  if @draft_refusal(seat, place) is some(refusal) { fail refusal }
+  edit poet = @poets[Int(seat)]
+  if released is some(card) {
+    if poet.hand.size < hand_limit { fail Refusal.hand_not_full }
+    slot = poet.hand.find(card) else fail Refusal.no_such_card
+    @deck.push(poet.hand.remove(slot))
+  } else if poet.hand.size >= hand_limit {
+    fail Refusal.hand_full
+  }
+
+  poet.hand.push(@stream.remove(place))
+  if not @deck.is_empty() { @stream.push(@deck.remove(0)) }
+  poet.spent += cost_of(place)
+  @moves += 1
+  poet.moved_at = @moves
+  @drafter = seat
+}
+
+// Ends the turn of a poet who has drafted.
+pub fn Game.wait(edit self, seat: Seat) {
+  claim if fails { identical(self, old self) }
+
+  if @turn() != seat { fail Refusal.not_your_turn }
+  if @drafter is none { fail Refusal.must_draft }
+  @drafter = none
+}
