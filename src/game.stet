@@ -1,8 +1,9 @@
 // A game in progress. Every poet, human or not, changes it only through these moves.
 import random
 import ./cards { Card }
-import ./chain { Chain, Seat }
+import ./chain { Chain, Seat, Verse }
 
+pub const cups = 5
 pub const breaths_per_cup = 6
 pub const stream_size = 5
 pub const hand_limit = 5
@@ -23,6 +24,9 @@ pub data Poet {
   spent: Size = 0,
   // When this poet last moved. It breaks a tie in time, for whoever has waited longest.
   moved_at: Size = 0,
+  // A poet answers each cup once, with a verse or by drinking it.
+  has_answered: Bool = false,
+  cups_drunk: Size = 0,
 }
 
 pub type Refusal =
@@ -32,6 +36,8 @@ pub type Refusal =
   | hand_full
   | hand_not_full
   | must_draft
+  | cup_has_arrived
+  | cup_has_not_arrived
 
 pub type Game {
   // This is private, so that no rival can look at it. Its first card is the next to be floated.
@@ -40,6 +46,8 @@ pub type Game {
   pub readonly stream: List<Card>,
   pub readonly poets: [Poet; 4],
   pub readonly chain: Chain,
+  // Counted from 1.
+  pub readonly cup: Size = 1,
   // The poet who has just drafted. It's their turn until they end it.
   pub readonly drafter: Seat? = none,
   moves: Size = 0,
@@ -48,6 +56,7 @@ pub type Game {
   claim every poet in @poets {
     poet.spent <= breaths_per_cup and poet.hand.size <= hand_limit
   }
+  claim if @drafter is some(seat) { not @poets[Int(seat)].has_answered }
 
 spec fn copies_in(cards: [Card], card: Card) -> Int { cards.count(each => each == card) }
 
@@ -93,8 +102,21 @@ pub fn cost_of(place: Size) -> Int { place + 1 }
 
 pub fn Poet.can_reach(self, place: Size) -> Bool { cost_of(place) <= @breaths_left() }
 
+// The cup is at this poet's bank, so they can only recite or drink.
+pub fn Poet.is_out_of_time(self) -> Bool { @breaths_left() == 0 }
+
+pub fn Game.is_over(self) -> Bool { @poets.all(poet => poet.has_answered) }
+
 pub fn Game.next_to_draft(self) -> Seat? {
-  Seat.all.min_by(seat => (@poet(seat).spent, @poet(seat).moved_at))
+  claim (result is none) == @is_over()
+  claim if result is some(seat) {
+    not @poet(seat).has_answered and every other in Seat.all {
+      @poet(other).has_answered or @poet(seat).spent <= @poet(other).spent
+    }
+  }
+
+  composing = Seat.all.filter(seat => not @poet(seat).has_answered)
+  composing.min_by(seat => (@poet(seat).spent, @poet(seat).moved_at))
 }
 
 pub fn Game.turn(self) -> Seat? { @drafter else @next_to_draft() }
@@ -114,7 +136,10 @@ pub fn Game.draft_refusal(self, seat: Seat, place: Size) -> Refusal? {
 pub fn Game.draft(edit self, seat: Seat, place: Size, released: Card? = none) {
   claim if fails { identical(self, old self) }
   claim if succeeds {
-    every other in Seat.all { (old self).poet(seat).spent <= (old self).poet(other).spent }
+    every other in Seat.all {
+      (old self).poet(other).has_answered
+        or (old self).poet(seat).spent <= (old self).poet(other).spent
+    }
   }
 
   claim if succeeds {
@@ -146,5 +171,55 @@ pub fn Game.wait(edit self, seat: Seat) {
 
   if @turn() != seat { fail Refusal.not_your_turn }
   if @drafter is none { fail Refusal.must_draft }
+  if @poet(seat).is_out_of_time() { fail Refusal.cup_has_arrived }
   @drafter = none
+}
+
+// Answers this cup with a verse from the poet's hand.
+pub fn Game.recite(edit self, seat: Seat, verse: [Card]) {
+  claim if fails { identical(self, old self) }
+  claim if succeeds { not (old self).poet(seat).has_answered }
+  claim if succeeds {
+    @chain.verses == old @chain.verses + [Verse { author: seat, cards: verse }]
+  }
+
+  if @turn() != seat { fail Refusal.not_your_turn }
+  rest = without(@poet(seat).hand, verse) else fail Refusal.no_such_card
+  @chain.add(seat, verse)
+  @poets[Int(seat)].hand = rest
+  @finish_answer(seat)
+}
+
+// Answers a cup that has arrived by drinking it, for no points.
+pub fn Game.drink(edit self, seat: Seat) {
+  claim if fails { identical(self, old self) }
+
+  if @turn() != seat { fail Refusal.not_your_turn }
+  if not @poet(seat).is_out_of_time() { fail Refusal.cup_has_not_arrived }
+  @poets[Int(seat)].cups_drunk += 1
+  @finish_answer(seat)
+}
+
+fn Game.finish_answer(edit self, seat: Seat) {
+  @drafter = none
+  @moves += 1
+  @poets[Int(seat)].moved_at = @moves
+  @poets[Int(seat)].has_answered = true
+  if @cup < cups and @poets.all(poet => poet.has_answered) {
+    @cup += 1
+    for edit poet in @poets { (poet.spent, poet.has_answered) = (0, false) }
+  }
+}
+
+// Returns what's left of a hand, or none if it doesn't hold all of `cards`.
+fn without(hand: [Card], cards: [Card]) -> List<Card>? {
+  claim if result is some(rest) {
+    rest.size <= hand.size and every card in Card.all {
+      copies_in(rest, card) + copies_in(cards, card) == copies_in(hand, card)
+    }
+  }
+
+  var rest = copy hand
+  for card in cards { rest.remove(try rest.find(card)) }
+  rest
 }

@@ -70,3 +70,85 @@ test "a full hand lets one card go, which goes under the deck" {
   game.draft(:you, 0, first)
   expect game.poet(:you).hand.size == 5 and game.deck.last() == first
 }
+
+// Returns a game whose host opened with Spring, Night, Water and Birds, and in which you hold
+// `card`.
+fn game_holding(card: Card) -> Game {
+  for seed in 0..1000 {
+    game = Game.new(u32(seed))
+    if game.chain.last().cards.has(:hazy_moon) and game.poet(:you).hand.has(card) { return game }
+  }
+
+  panic("no seed deals that")
+}
+
+test "a verse moves its cards from the hand to the chain, and ends that poet's part in the cup" {
+  var game = game_holding(:ferry)
+  game.recite(:you, [:ferry])
+  expect game.chain.last() == Verse { author: :you, cards: [:ferry] }
+  expect not game.poet(:you).hand.has(:ferry) and game.poet(:you).hand.size == 2
+  for rival in [Seat.komachi, :narihira, :shonagon] { game.draft_and_wait(rival, 4) }
+  expect game.turn() == :komachi
+}
+
+test "a poet may recite straight after drafting" {
+  var game = game_holding(:ferry)
+  game.draft(:you, 4)
+  game.recite(:you, [:ferry])
+  expect game.turn() == :komachi
+}
+
+test "a verse can't use a card twice, or one that's somewhere else" {
+  var game = game_holding(:ferry)
+  expect game.recite(:you, [:ferry, :ferry]) fails Refusal.no_such_card
+  expect game.recite(:you, [:ferry, game.stream[0]]) fails Refusal.no_such_card
+  expect game.recite(:komachi, [game.poet(:komachi).hand[0]]) fails Refusal.not_your_turn
+  expect game == game_holding(:ferry)
+}
+
+test "a cup that has arrived has to be answered, and then the next one floats" {
+  var game = Game.new(1)
+  expect game.drink(:you) fails :cup_has_not_arrived
+  for seat in Seat.all { game.draft_and_wait(seat, 2) }
+  for seat in Seat.all {
+    game.draft(seat, 2)
+    expect game.wait(seat) fails :cup_has_arrived
+    game.drink(seat)
+  }
+
+  expect game.cup == 2 and game.turn() == :you and game.chain.verses.size == 1
+  expect game.poets.all(poet => poet.spent == 0 and poet.cups_drunk == 1)
+}
+
+// Makes one legal move, chosen at random.
+fn Game.stumble(edit self, edit rng: random.Rng) {
+  seat = @turn() else panic("the game is over")
+  poet = copy @poet(seat)
+  verse = rng.sample(poet.hand, 1 + rng.below(3))
+  if @chain.fault(verse) is none {
+    @recite(seat, verse)
+  } else if poet.is_out_of_time() {
+    @drink(seat)
+  } else if @may_draft(seat) {
+    released = if poet.hand.size == hand_limit { rng.choice(poet.hand) } else { none }
+    @draft(seat, rng.below(min(stream_size, poet.breaths_left())), released)
+  } else {
+    @wait(seat)
+  }
+}
+
+test "any game ends, with five answers from each poet and the stream still full" (seed: u32) {
+  var game = Game.new(seed), rng = random.new(seed)
+  while not game.is_over() {
+    game.stumble(edit rng)
+    expect game.stream.size == 5
+  }
+
+  expect game.cup == 5 and game.turn() is none
+  for seat in Seat.all {
+    expect game.chain.verses.count(verse => verse.author == seat) + game.poet(seat).cups_drunk == 5
+  }
+
+  recited = game.chain.verses.flat_map(verse => verse.cards)
+  expect Set.of(recited).size == recited.size
+}
