@@ -77,11 +77,26 @@ fn deal(edit deck: List<Card>, count: Size) -> List<Card> {
   deck.split_off(deck.size - count)
 }
 
+fn move_card(edit from: List<Card>, at: Size, edit to: List<Card>) {
+  require at < from.size
+  claim from.size == old from.size - 1 and to == old to + [(old from)[at]]
+  claim every card in Card.all {
+    copies_in(from, card) + copies_in(to, card)
+      == copies_in(old from, card) + copies_in(old to, card)
+  }
+
+  to.push(from.remove(at))
+}
+
 pub fn Game.new(seed: u32) -> Game {
   var rng = random.new(seed)
   opening = openings[rng.below(openings.size)]
   var deck = Card.all.filter(card => not opening.has(card))
+  prove every card in Card.all { copies_in(Card.all, card) == 1 }
+  prove every card in Card.all { copies_in(opening, card) == Int(opening.has(card)) }
+  prove every card in Card.all { copies_in(deck, card) == Int(not opening.has(card)) }
   rng.shuffle(edit deck)
+  prove every card in Card.all { copies_in(deck, card) + copies_in(opening, card) == 1 }
   stream = deal(edit deck, stream_size)
   poets = [
     Poet { hand: deal(edit deck, starting_hand) },
@@ -152,13 +167,13 @@ pub fn Game.draft(edit self, seat: Seat, place: Size, released: Card? = none) {
   if released is some(card) {
     if poet.hand.size < hand_limit { fail Refusal.hand_not_full }
     slot = poet.hand.find(card) else fail Refusal.no_such_card
-    @deck.push(poet.hand.remove(slot))
+    move_card(edit poet.hand, slot, edit @deck)
   } else if poet.hand.size >= hand_limit {
     fail Refusal.hand_full
   }
 
-  poet.hand.push(@stream.remove(place))
-  if not @deck.is_empty() { @stream.push(@deck.remove(0)) }
+  move_card(edit @stream, place, edit poet.hand)
+  if not @deck.is_empty() { move_card(edit @deck, 0, edit @stream) }
   poet.spent += cost_of(place)
   @moves += 1
   poet.moved_at = @moves
