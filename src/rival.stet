@@ -1,0 +1,168 @@
+// How the computer poets choose. A rival tries each pick and each way to end the turn, and weighs
+// what it gains against the best verse that it leaves the player.
+import ./arrange
+import ./cards { Card }
+import ./chain { Seat }
+import ./game { Game, breaths_per_cup, cost_of, cups, hand_limit }
+
+// `patience` is how many points a rival thinks that waiting adds, and `spite` is how much each of
+// the player's points hurts them.
+data Temper { patience: F64, spite: F64 }
+
+table temper_of(seat: Seat) -> Temper {
+  :you      => Temper { patience: 0.0, spite: 0.0 }
+  :komachi  => Temper { patience: 2.0, spite: 0.2 }
+  :narihira => Temper { patience: -3.0, spite: 0.2 }
+  :shonagon => Temper { patience: 0.0, spite: 0.7 }
+}
+
+// About what a poet goes on to score after waiting, by the breaths that they have left.
+const worth_of_waiting = [0.0, 5.5, 8.0, 9.5, 10.5, 11.0]
+
+// What it's worth to keep two cards that share a theme, since they may flow later.
+const worth_of_a_pair = 0.3
+
+// All that a rival decides from. It has only what lies face up.
+data Sight {
+  stream: List<Card>,
+  last: List<Card>,
+  before: List<Card>,
+  hand: List<Card>,
+  breaths: Int,
+  // The player's hand and breaths at their next turn. It's empty if they have no more turns.
+  your_hand: List<Card>,
+  your_breaths: Int,
+}
+
+pub data Pick { place: Size, card: Card, released: Card? }
+pub type Ending = recite(List<Card>) | wait | drink
+
+// `is_aimed_at_you` says that the rival would have picked differently but for the player.
+pub data Plan { pick: Pick?, ending: Ending, is_aimed_at_you: Bool = false }
+
+data Candidate { plan: Plan, gain: F64, leaves_you: Int }
+
+fn sight_of(state: Game, seat: Seat) -> Sight {
+  you = state.poet(:you)
+  is_finished = you.has_answered and state.cup == cups
+  Sight {
+    stream: state.stream,
+    last: state.chain.last().cards,
+    before: state.chain.before_last(),
+    hand: state.poet(seat).hand,
+    breaths: state.poet(seat).breaths_left(),
+    your_hand: if is_finished { [] } else { you.hand },
+    your_breaths: if is_finished {
+      0
+    } else if you.has_answered {
+      breaths_per_cup
+    } else {
+      you.breaths_left()
+    },
+  }
+}
+
+// Plays a whole turn for `seat`, and returns what was done.
+pub fn take_turn(edit state: Game, seat: Seat) -> Plan {
+  plan = choose(sight_of(state, seat), temper_of(seat))
+  carry_out(edit state, seat, plan) catch e { panic("a rival broke the rules: {e}") }
+  plan
+}
+
+fn carry_out(edit state: Game, seat: Seat, plan: Plan) {
+  if plan.pick is some(pick) { state.draft(seat, pick.place, pick.released) }
+  match plan.ending {
+    :recite(verse) => state.recite(seat, verse)
+    :wait => state.wait(seat)
+    :drink => state.drink(seat)
+  }
+}
+
+fn choose(sight: Sight, temper: Temper) -> Plan {
+  all = candidates(sight, temper)
+  chosen = all.max_by(each => each.gain - temper.spite * F64(each.leaves_you))
+    else panic("a poet whose turn it is can always draft")
+  is_aimed_at_you = all.any(each => {
+    each.gain > chosen.gain + 1.0 and each.plan.pick?.place != chosen.plan.pick?.place
+  })
+
+  Plan { ..chosen.plan, is_aimed_at_you }
+}
+
+fn candidates(sight: Sight, temper: Temper) -> List<Candidate> {
+  var found = List<Candidate>()
+  if recital(sight, none) is some(at_once) { found.push(at_once) }
+  for place, card in sight.stream {
+    if cost_of(place) > sight.breaths { break }
+    pick = Pick { place, card, released: spare_card(sight, card) }
+    after = sight.after(pick)
+    if recital(after, pick) is some(verse) { found.push(verse) }
+    (ending, worth) = if after.breaths == 0 {
+      (Ending.drink, 0.0)
+    } else {
+      (Ending.wait, worth_of_waiting[after.breaths] + temper.patience)
+    }
+
+    found.push(Candidate {
+      plan: Plan { pick, ending },
+      gain: worth + worth_of_keeping(after.hand),
+      leaves_you: your_best(after, after.last, after.before),
+    })
+  }
+
+  found
+}
+
+fn recital(sight: Sight, pick: Pick?) -> Candidate? {
+  verse = try arrange.best(sight.hand, sight.last, sight.before)
+  kept = sight.hand.filter(card => not verse.cards.has(card))
+  Candidate {
+    plan: Plan { pick, ending: :recite(verse.cards) },
+    gain: F64(verse.points) + worth_of_keeping(kept),
+    leaves_you: your_best(sight, verse.cards, sight.last),
+  }
+}
+
+// The card that floats in at the far end is unknown, so it's left out.
+fn Sight.after(self, pick: Pick) -> Sight {
+  Sight {
+    ..self,
+    stream: @stream.filter(card => card != pick.card),
+    hand: @hand.filter(card => card != pick.released) + [pick.card],
+    breaths: @breaths - cost_of(pick.place),
+  }
+}
+
+// Returns the most that the player could score with their hand and one card within their reach.
+fn your_best(sight: Sight, last: [Card], before: [Card]) -> Int {
+  var top = points_from(sight.your_hand, last, before)
+  for place, card in sight.stream {
+    if cost_of(place) <= sight.your_breaths {
+      top = max(top, points_from(sight.your_hand + [card], last, before))
+    }
+  }
+
+  top
+}
+
+fn points_from(hand: [Card], last: [Card], before: [Card]) -> Int {
+  if arrange.best(hand, last, before) is some(verse) { verse.points } else { 0 }
+}
+
+// Returns the card to let go for `drafted`, if the hand is full: the one that has least in common
+// with the others, and isn't needed for the best verse.
+fn spare_card(sight: Sight, drafted: Card) -> Card? {
+  if sight.hand.size < hand_limit { return none }
+  all = sight.hand + [drafted]
+  verse = arrange.best(all, sight.last, sight.before)
+  spares = sight.hand.filter(card => not (verse is some(needed) and needed.cards.has(card)))
+  spares.min_by(card => partners(card, all))
+}
+
+fn partners(card: Card, hand: [Card]) -> Int {
+  hand.count(other => other != card and (other.has(card.first) or other.has(card.second)))
+}
+
+fn worth_of_keeping(hand: [Card]) -> F64 {
+  worth_of_a_pair * F64(hand.sum(card => partners(card, hand)) / 2)
+}

@@ -1,0 +1,78 @@
+// Travel and Love are open, and Spring, Night and Water have to be left behind.
+fn sight_with(stream: List<Card>, your_hand: List<Card>) -> Sight {
+  Sight {
+    stream,
+    last: [:ferry, :parting],
+    before: [:hazy_moon, :petal_raft],
+    hand: [],
+    breaths: 6,
+    your_hand,
+    your_breaths: 6,
+  }
+}
+
+const rivals = [Seat.komachi, :narihira, :shonagon]
+
+test "each rival reaches for the card that would complete your verse" {
+  stream: List<Card> = [:owl, :open_door, :moonrise]
+  for seat in rivals {
+    without_you = Sight { ..sight_with(stream, []), your_breaths: 0 }
+    expect choose(without_you, temper_of(seat)).pick?.card == :owl
+    plan = choose(sight_with(stream, [:sparrows, :gulls]), temper_of(seat))
+    expect plan.pick?.card == :open_door
+  }
+}
+
+test "a rival sees that a near pick would float a card into your reach" {
+  sight = Sight {
+    ..sight_with([:owl, :moonrise, :open_door], [:sparrows, :gulls]),
+    your_breaths: 2,
+  }
+
+  expect choose(sight, temper_of(:shonagon)).pick?.card == :open_door
+  expect choose(Sight { ..sight, your_breaths: 1 }, temper_of(:shonagon)).pick?.card == :owl
+}
+
+test "on its last breath a rival recites if it can, and otherwise drinks" {
+  for seat in rivals {
+    sight = Sight { ..sight_with([:owl], []), breaths: 1 }
+    expect choose(sight, temper_of(seat)).ending == :drink
+    expect choose(Sight { ..sight, hand: [:exile] }, temper_of(seat)).ending == :recite([:exile])
+  }
+}
+
+test "a rival with a full hand keeps the cards of its verse" {
+  sight = Sight { ..sight_with([:open_door], []), hand: [:gulls, :sparrows, :owl, :heron, :lotus] }
+  expect spare_card(sight, :open_door) == :lotus
+}
+
+test "rivals play any deal to the end by the rules" (seed: u32) {
+  var state = Game.new(seed)
+  while state.turn() is some(seat) { _ = take_turn(edit state, seat) }
+  expect state.is_over()
+}
+
+test "over many turns, a rival who minds you leaves you less than one who doesn't" {
+  var left_by_spite = 0, left_by_indifference = 0
+  for seed in 0..5 {
+    var state = Game.new(u32(seed))
+    while state.turn() is some(seat) {
+      if seat == :shonagon {
+        left_by_spite += left_after(state, temper_of(seat))
+        left_by_indifference += left_after(state, temper_of(:you))
+      }
+
+      _ = take_turn(edit state, seat)
+    }
+  }
+
+  expect left_by_spite * 10 < left_by_indifference * 9
+}
+
+// Plays Shonagon's turn with this temper, and returns the most that you could really score next.
+fn left_after(before: Game, temper: Temper) -> Int {
+  var state = copy before
+  carry_out(edit state, :shonagon, choose(sight_of(state, :shonagon), temper))
+  sight = sight_of(state, :shonagon)
+  your_best(sight, sight.last, sight.before)
+}
