@@ -1,10 +1,6 @@
-// The state of the interface. This module knows nothing about the screen.
-import random
-import ./cards { Card }
+// The state of the interface, and what the player can do to it. It knows nothing about the screen.
+import ./game { Game }
 
-pub type App { pub readonly stream: List<Card> }
+pub type App { pub readonly seed: u32, pub readonly game: Game }
 
-pub fn App.new(seed: u32) -> App {
-  var rng = random.new(seed)
-  App { stream: rng.sample(Card.all, 5) }
-}
+pub fn App.new(seed: u32) -> App { App { seed, game: Game.new(seed) } }

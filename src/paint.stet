@@ -1,36 +1,89 @@
 // The colors, and the pieces that the screens are drawn from.
 import extra/tui { Frame, Run, Style }
-import ./cards { Card }
+import ./cards { Card, Theme }
+import ./chain { Chain, Verse }
+import ./link { has_theme }
+import ./score { Reason }
+
+// Every screen is laid out for this size.
+pub const width = 80
+pub const height = 24
 
 // Text keeps the terminal's own color, and the others are mid tones, so that both a dark and a
 // light background work.
 pub const plain = Style {}
 pub const strong = Style { bold: true }
+pub const verse = Style { italic: true }
 pub const faint = Style { color: :numbered(244) }
 pub const water = Style { color: :numbered(74) }
+pub const gold = Style { color: :numbered(172), bold: true }
+pub const lacquer = Style { color: :numbered(167), bold: true }
+pub const open = Style { color: :numbered(35), bold: true }
+pub const stale = Style { color: :numbered(167) }
 
-pub const card_width = 15
+const card_width = 15
 
 pub fn run(text: Str, style: Style = plain) -> Run { Run { text, style } }
 
-// Draws a card four rows high, with `label` set into its top edge.
-pub fn card(edit frame: Frame, column: Int, row: Int, image: Card, label: Str) {
-  inner = card_width - 2
-  frame.put(column, row, "╭{label}{"─".repeat(inner - label.char_count())}╮", water)
-  for side in 1..=2 {
-    frame.put(column, row + side, "│{" ".repeat(inner)}│", water)
-  }
-
-  frame.put(column, row + 3, "╰{"─".repeat(inner)}╯", water)
-  frame.put(column + 1, row + 1, image.title(), strong)
-  frame.put(column + 1, row + 2, "{image.first.title()} {image.second.title()}", plain)
+pub fn put_right(edit frame: Frame, row: Int, text: Str, style: Style) {
+  frame.put(width - tui.display_width(text), row, text, style)
 }
 
-test "every card's words fit inside its edges" {
-  for image in Card.all {
-    var frame = Frame.new((card_width, 4))
-    card(edit frame, 0, 0, image, "")
-    rows = frame.text().lines().map(line => Text(line))
-    expect rows[1].ends_with("│") and rows[2].ends_with("│")
+// Draws a line across the screen, with `title` set into it.
+pub fn rule(edit frame: Frame, row: Int, title: Str, style: Style) {
+  frame.put(0, row, "─".repeat(width), faint)
+  frame.put(2, row, " {title} ", style)
+}
+
+pub fn author(of: Verse) -> Str {
+  if of.author is some(seat) { seat.title } else { "The host" }
+}
+
+// The longest reasons only fit on a row without their parentheses.
+pub fn reason_text(reason: Reason) -> Text {
+  text = "{reason}"
+  if text.size <= width { text } else { text.replace("(", "").replace(")", "") }
+}
+
+// What a theme would do in the next verse.
+pub table Standing | style: Style {
+  links            | open
+  avoid            | stale
+  fresh            | plain
+}
+
+pub fn standing(theme: Theme, poem: Chain) -> Standing {
+  if has_theme(poem.before_last(), theme) { return :avoid }
+  if has_theme(poem.last().cards, theme) { :links } else { :fresh }
+}
+
+// `key` and `note` are set into a card's top and bottom edges.
+pub data Edge { key: Text = "", note: Text = "", style: Style = faint }
+
+// Draws a card four rows high, in one of the five slots across the screen.
+pub fn card(edit frame: Frame, slot: Int, row: Int, image: Card, edge: Edge, poem: Chain) {
+  column = slot * (card_width + 1)
+  inner = card_width - 2
+  frame.put(column, row, "╭{"─".repeat(inner)}╮", edge.style)
+  for side in 1..=2 {
+    frame.put(column, row + side, "│{" ".repeat(inner)}│", edge.style)
+  }
+
+  frame.put(column, row + 3, "╰{"─".repeat(inner)}╯", edge.style)
+  if not edge.key.is_empty() { frame.put(column + 1, row, " {edge.key} ", gold) }
+  if not edge.note.is_empty() { frame.put(column + 2, row + 3, " {edge.note} ", edge.style) }
+
+  (first, second) = (standing(image.first, poem), standing(image.second, poem))
+  frame.put(column + 1, row + 1, image.title(), strong)
+  frame.put_row(column + 1, row + 2, [
+    run(image.first.title(), first.style),
+    run(" "),
+    run(image.second.title(), second.style),
+  ])
+
+  // The word says the same as the colors, for a terminal that has none.
+  overall = if first is :avoid or second is :fresh { first } else { second }
+  if overall is not :fresh {
+    frame.put(column + 7, row, " {overall.name} ", overall.style)
   }
 }

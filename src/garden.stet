@@ -1,0 +1,104 @@
+// The main screen. From the top, it has the last two verses, the stream, the four poets with their
+// cups, and the player's hand.
+import extra/tui { Frame, Run }
+import ./app { App }
+import ./cards { Theme }
+import ./chain { Chain, Seat, Verse }
+import ./game { Game, breaths_per_cup, cost_of }
+import ./link { has_theme }
+import ./paint { run }
+import ./words
+
+pub const hand_keys = "abcde"
+
+const cells_per_breath = 3
+const cup_picture = `\_/`
+const ripples = "~  ~~   ≈ ~    ~~~  ~   ≈~  "
+
+pub fn draw(edit frame: Frame, state: App) {
+  // A tall terminal gets a blank row between the parts.
+  gap = Int(frame.rows >= paint.height + 5)
+  draw_chain(edit frame, 1 + gap, state.game.chain)
+  draw_stream(edit frame, 7 + 2 * gap, state.game)
+  for seat in Seat.all { draw_poet(edit frame, 12 + 3 * gap + Int(seat), state, seat) }
+  draw_hand(edit frame, 16 + 4 * gap, state)
+}
+
+fn draw_chain(edit frame: Frame, row: Int, poem: Chain) {
+  count = poem.verses.size
+  if count == 1 {
+    frame.put(0, row, "Nothing to leave behind yet", paint.faint)
+  } else {
+    draw_verse(edit frame, 0, row, run("Leave behind", paint.lacquer), poem.verses[count - 2])
+    stale = Theme.all.filter(theme => has_theme(poem.before_last(), theme))
+    frame.put(0, row + 4, stale.map(theme => theme.title()).join(" "), paint.stale)
+    paint.put_right(edit frame, row + 5, paint.reason_text(poem.reason_at(count - 1)), paint.faint)
+  }
+
+  draw_verse(edit frame, 41, row, run("Link to", paint.open), poem.last())
+  frame.put(41, row + 4, open_themes(poem), paint.open)
+}
+
+fn draw_verse(edit frame: Frame, column: Int, row: Int, heading: Run, verse: Verse) {
+  frame.put_row(column, row, [heading, run(" · {paint.author(verse)}", paint.faint)])
+  for at, line in words.lines_of(verse.cards) {
+    frame.put(column + 2, row + 1 + at, line, paint.verse)
+  }
+}
+
+// A ~ marks the themes of the verse's final image, which the next verse can flow from.
+fn open_themes(poem: Chain) -> Text {
+  final_image = poem.last().cards.last_items(1)
+  open = Theme.all.filter(theme => paint.standing(theme, poem) is :links)
+  open.map(theme => theme.title() + if has_theme(final_image, theme) { "~" } else { "" }).join(" ")
+}
+
+fn draw_water(edit frame: Frame, column: Int, row: Int, cells: Int) {
+  pattern = ripples.char_list()
+  for cell in 0..cells {
+    frame.put(column + cell, row, "{pattern[(cell + 11 * row) % pattern.size]}", paint.water)
+  }
+}
+
+fn draw_stream(edit frame: Frame, row: Int, current: Game) {
+  draw_water(edit frame, 0, row, paint.width)
+  frame.put(0, row, "near ", paint.water)
+  paint.put_right(edit frame, row, " upstream", paint.water)
+  you = current.poet(:you)
+  for place, card in current.stream {
+    edge = if you.has_answered or you.can_reach(place) {
+      paint.Edge { key: "{place + 1}", note: breaths(cost_of(place)), style: paint.water }
+    } else {
+      paint.Edge { note: "too far" }
+    }
+
+    paint.card(edit frame, place, row + 1, card, edge, current.chain)
+  }
+}
+
+fn breaths(count: Int) -> Text { count.with_noun("breath", "breaths") }
+
+// Each poet sits at the left of a lane of water, and the cup floats down it from the right.
+fn draw_poet(edit frame: Frame, row: Int, state: App, seat: Seat) {
+  poet = state.game.poet(seat)
+  is_up = state.game.turn() == seat
+  name = "{if is_up { "▸" } else { " " }} {seat.title}"
+  frame.put(0, row, name, if is_up { paint.gold } else { paint.plain })
+  frame.put(11, row, "{state.game.chain.points_of(seat)}".pad_start(3), paint.strong)
+  draw_water(edit frame, 15, row, breaths_per_cup * cells_per_breath + cup_picture.size)
+  if poet.has_answered {
+    frame.put(37, row, "answered", paint.faint)
+  } else {
+    frame.put(15 + poet.breaths_left() * cells_per_breath, row, cup_picture, paint.lacquer)
+    style = if poet.breaths_left() <= 1 { paint.lacquer } else { paint.plain }
+    frame.put(37, row, breaths(poet.breaths_left()), style)
+  }
+}
+
+fn draw_hand(edit frame: Frame, row: Int, state: App) {
+  paint.rule(edit frame, row, "Your hand", paint.plain)
+  for slot, card in state.game.poet(:you).hand {
+    edge = paint.Edge { key: hand_keys[slot..slot + 1] }
+    paint.card(edit frame, slot, row + 1, card, edge, state.game.chain)
+  }
+}

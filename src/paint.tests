@@ -1,0 +1,31 @@
+fn drawn(image: Card) -> Text {
+  var frame = Frame.new((card_width, 4)), poem = Chain.new([:hazy_moon, :petal_raft])
+  poem.add(:you, [:ferry, :parting])
+  card(edit frame, 0, 0, image, Edge { key: "2", note: "2 breaths" }, poem)
+  frame.text()
+}
+
+test "a card shows its key, its themes and its note" {
+  expect drawn(:homecoming).trim_end() == """
+    ╭ 2 ─── links ╮
+    │Homecoming   │
+    │Travel Home  │
+    ╰─ 2 breaths ─╯
+    """
+}
+
+test "every card fits inside its edges, and is marked by what it would do" {
+  for image in Card.all {
+    text = drawn(image)
+    looks_back = image.has(:spring) or image.has(:night) or image.has(:water)
+    expect text.count("│") == 4
+    expect text.contains(" avoid ") == looks_back
+    expect text.contains(" links ") == (not looks_back and (image.has(:travel) or image.has(:love)))
+  }
+}
+
+test "the longest reason fits on a row" {
+  reason = score.reason_for([:exile, :mossy_grave, :ginkgo_leaves], [:last_cricket, :parting])
+  expect reason_text(reason)
+    == "+16 = 9 link Autumn Travel Memory + 6 flow Travel Memory Temple + 1 fresh Temple"
+}
