@@ -1,6 +1,148 @@
 // The state of the interface, and what the player can do to it. It knows nothing about the screen.
-import ./game { Game }
+import ./arrange
+import ./cards { Card }
+import ./chain { Seat }
+import ./game { Game, Refusal, hand_limit }
+import ./link { Fault, max_images }
+import ./rival
 
-pub type App { pub readonly seed: u32, pub readonly game: Game }
+// What a poet did on their latest turn.
+pub data Deed { took: Card? = none, outcome: Outcome = :waited, is_aimed_at_you: Bool = false }
+pub type Outcome = waited | recited(points: Int) | drank
+
+pub type App {
+  pub readonly seed: u32,
+  pub readonly game: Game,
+  // The cards of the player's hand that they've arranged so far.
+  pub readonly verse: List<Card> = [],
+  // The place in the stream that the player wants, while they choose a card to let go.
+  pub readonly reaching_for: Size? = none,
+  pub readonly deeds: [Deed; 4] = [Deed {}; 4],
+  // Whether the latest move was a verse, which takes a moment to read.
+  pub readonly has_new_verse: Bool = false,
+  // Why the latest key was refused.
+  pub notice: Text = "",
+}
 
 pub fn App.new(seed: u32) -> App { App { seed, game: Game.new(seed) } }
+
+table explain(refusal: Refusal) -> Str {
+  :not_your_turn       => "It's another poet's turn."
+  :no_such_card        => "There's no card there."
+  :out_of_reach        => "The cup would pass you before you reached that card."
+  :hand_full           => "Your hand is full."
+  :hand_not_full       => "There's still room in your hand."
+  :must_draft          => "Take a card or recite first."
+  :cup_has_arrived     => "The cup is at your bank. Recite, or press x to drink it."
+  :cup_has_not_arrived => "The cup hasn't reached you yet."
+}
+
+pub fn App.reach(edit self, place: Size) {
+  @reaching_for = none
+  if @game.draft_refusal(:you, place) is some(refusal) {
+    @notice = if refusal is :not_your_turn and @game.turn() == :you {
+      "You've taken your card for this turn."
+    } else {
+      explain(refusal)
+    }
+  } else if @game.poet(:you).hand.size == hand_limit {
+    @reaching_for = place
+  } else {
+    @draft(place, none)
+  }
+}
+
+fn App.draft(edit self, place: Size, released: Card?) {
+  took = @game.stream[place]
+  @game.draft(:you, place, released) catch e { return @refuse(e) }
+  @verse.retain(card => card != released)
+  @record(:you, Deed { took })
+}
+
+// Lets a card go if the player is making room, and otherwise moves it into or out of the verse.
+pub fn App.choose_card(edit self, slot: Size) {
+  card = @game.poet(:you).hand.get(slot) else return @refuse(:no_such_card)
+  if @reaching_for.take() is some(place) { return @draft(place, card) }
+  if @verse.has(card) {
+    @verse.retain(each => each != card)
+  } else if @verse.size == max_images {
+    @notice = "{Fault.too_long}"
+  } else {
+    @verse.push(card)
+  }
+}
+
+// Takes back the reach that's waiting for a card to let go, or else the verse's final image.
+pub fn App.take_back(edit self) {
+  if @reaching_for.take() is none { _ = @verse.pop() }
+}
+
+pub fn App.best_verse(self) -> arrange.Arrangement? {
+  arrange.best(@game.poet(:you).hand, @game.chain.last().cards, @game.chain.before_last())
+}
+
+pub fn App.suggest(edit self) {
+  if @best_verse() is some(best) {
+    @verse = best.cards
+  } else {
+    @notice = "Nothing in your hand makes a verse just now."
+  }
+}
+
+pub fn App.recite(edit self) {
+  took = @just_took()
+  @game.recite(:you, @verse) catch e {
+    @notice = match e {
+      Refusal(refusal) => explain(refusal)
+      Fault(fault) => "{fault}"
+    }
+
+    return
+  }
+
+  @record(:you, Deed { took, outcome: @last_recital() })
+  @verse.clear()
+}
+
+pub fn App.wait(edit self) {
+  @game.wait(:you) catch e { @refuse(e) }
+}
+
+pub fn App.drink(edit self) {
+  took = @just_took()
+  @game.drink(:you) catch e { return @refuse(e) }
+  @record(:you, Deed { took, outcome: :drank })
+  @verse.clear()
+}
+
+pub fn App.rival_to_move(self) -> Seat? {
+  if @game.turn() == :you { none } else { @game.turn() }
+}
+
+pub fn App.move_rival(edit self) {
+  seat = @rival_to_move() else return
+  plan = rival.take_turn(edit @game, seat)
+  outcome: Outcome = match plan.ending {
+    :recite(_) => @last_recital()
+    :wait => :waited
+    :drink => :drank
+  }
+
+  @record(seat, Deed { took: plan.pick?.card, outcome, is_aimed_at_you: plan.is_aimed_at_you })
+}
+
+fn App.record(edit self, seat: Seat, deed: Deed) {
+  @deeds[Int(seat)] = deed
+  @has_new_verse = deed.outcome is :recited(_)
+  @notice.clear()
+}
+
+fn App.refuse(edit self, refusal: Refusal) { @notice = explain(refusal) }
+
+fn App.just_took(self) -> Card? {
+  if @game.drafter == :you { @deeds[Int(Seat.you)].took } else { none }
+}
+
+fn App.last_recital(self) -> Outcome {
+  :recited(@game.chain.reason_at(@game.chain.verses.size - 1).points())
+}

@@ -50,7 +50,7 @@ pub type Game {
   pub readonly cup: Size = 1,
   // The poet who has just drafted. It's their turn until they end it.
   pub readonly drafter: Seat? = none,
-  moves: Size = 0,
+  pub readonly moves: Size = 0,
 }
   claim every card in Card.all { @copies_of(card) == 1 }
   claim every poet in @poets {

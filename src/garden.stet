@@ -1,15 +1,15 @@
 // The main screen. From the top, it has the last two verses, the stream, the four poets with their
 // cups, and the player's hand.
 import extra/tui { Frame, Run }
-import ./app { App }
+import ./app { App, Deed }
 import ./cards { Theme }
 import ./chain { Chain, Seat, Verse }
-import ./game { Game, breaths_per_cup, cost_of }
+import ./game { breaths_per_cup, cost_of }
+import ./keys { hand_keys }
 import ./link { has_theme }
 import ./paint { run }
+import ./score
 import ./words
-
-pub const hand_keys = "abcde"
 
 const cells_per_breath = 3
 const cup_picture = `\_/`
@@ -19,9 +19,10 @@ pub fn draw(edit frame: Frame, state: App) {
   // A tall terminal gets a blank row between the parts.
   gap = Int(frame.rows >= paint.height + 5)
   draw_chain(edit frame, 1 + gap, state.game.chain)
-  draw_stream(edit frame, 7 + 2 * gap, state.game)
+  draw_stream(edit frame, 7 + 2 * gap, state)
   for seat in Seat.all { draw_poet(edit frame, 12 + 3 * gap + Int(seat), state, seat) }
   draw_hand(edit frame, 16 + 4 * gap, state)
+  draw_your_verse(edit frame, 21 + 4 * gap, state)
 }
 
 fn draw_chain(edit frame: Frame, row: Int, poem: Chain) {
@@ -60,13 +61,16 @@ fn draw_water(edit frame: Frame, column: Int, row: Int, cells: Int) {
   }
 }
 
-fn draw_stream(edit frame: Frame, row: Int, current: Game) {
+fn draw_stream(edit frame: Frame, row: Int, state: App) {
+  current = state.game
   draw_water(edit frame, 0, row, paint.width)
   frame.put(0, row, "near ", paint.water)
   paint.put_right(edit frame, row, " upstream", paint.water)
   you = current.poet(:you)
   for place, card in current.stream {
-    edge = if you.has_answered or you.can_reach(place) {
+    edge = if state.reaching_for == place {
+      paint.Edge { key: "{place + 1}", note: "taking", style: paint.gold }
+    } else if you.has_answered or you.can_reach(place) {
       paint.Edge { key: "{place + 1}", note: breaths(cost_of(place)), style: paint.water }
     } else {
       paint.Edge { note: "too far" }
@@ -93,12 +97,70 @@ fn draw_poet(edit frame: Frame, row: Int, state: App, seat: Seat) {
     style = if poet.breaths_left() <= 1 { paint.lacquer } else { paint.plain }
     frame.put(37, row, breaths(poet.breaths_left()), style)
   }
+
+  frame.put(48, row, describe(state.deeds[Int(seat)]), paint.faint)
+}
+
+fn describe(deed: Deed) -> Text {
+  taking = if deed.took is some(card) { "took {card.title()}" } else { "" }
+  joined = if taking.is_empty() { "" } else { "{taking}, " }
+  match deed.outcome {
+    :recited(points) => "{joined}recited +{points}"
+    :drank => "{joined}drank the cup"
+    :waited => if deed.is_aimed_at_you { "{joined}eyeing you" } else { taking }
+  }
+}
+
+fn prompt(state: App) -> Text {
+  if state.rival_to_move() is some(seat) { return "{seat.title} is composing…" }
+  if state.game.is_over() { return "The last cup has passed" }
+  if state.reaching_for is not none { return "Your hand is full. Which card do you let go?" }
+  if state.game.poet(:you).is_out_of_time() {
+    return "The cup is arriving! Recite now, or drink it"
+  }
+
+  if state.game.drafter is none { return "Your turn. Take a card from the stream, or recite" }
+  if state.game.may_draft(:you) {
+    return "You've still spent the least time. Take another, or recite"
+  }
+
+  "Recite now, or wait for another turn"
 }
 
 fn draw_hand(edit frame: Frame, row: Int, state: App) {
-  paint.rule(edit frame, row, "Your hand", paint.plain)
+  paint.rule(
+    edit frame,
+    row,
+    prompt(state),
+    if state.game.turn() == :you { paint.gold } else { paint.faint },
+  )
   for slot, card in state.game.poet(:you).hand {
-    edge = paint.Edge { key: hand_keys[slot..slot + 1] }
+    key = hand_keys[slot..slot + 1]
+    edge = if state.verse.find(card) is some(at) {
+      paint.Edge { key, note: "line {at + 1}", style: paint.gold }
+    } else {
+      paint.Edge { key }
+    }
+
     paint.card(edit frame, slot, row + 1, card, edge, state.game.chain)
   }
+}
+
+// Shows the verse that's being arranged, and under it what it would score or why it can't be
+// recited.
+fn draw_your_verse(edit frame: Frame, row: Int, state: App) {
+  poem = state.game.chain
+  lines = words.lines_of(state.verse).join(" / ")
+  frame.put(0, row, tui.truncate(lines, paint.width), paint.verse)
+  verdict = if not state.notice.is_empty() {
+    run(state.notice, paint.lacquer)
+  } else if state.verse.is_empty() {
+    run("Arrange a verse with the letters on your cards.", paint.faint)
+  } else if poem.fault(state.verse) is some(fault) {
+    run("{fault}", paint.stale)
+  } else {
+    run(paint.reason_text(score.reason_for(state.verse, poem.last().cards)), paint.open)
+  }
+
+  frame.put_row(0, row + 1, [verdict])
 }

@@ -35,6 +35,12 @@ pub fn rule(edit frame: Frame, row: Int, title: Str, style: Style) {
   frame.put(2, row, " {title} ", style)
 }
 
+// Lists keys on the bottom row.
+pub fn key_help(edit frame: Frame, keys: [(Str, Str)]) {
+  runs = keys.flat_map(((key, action)) => [run(key, gold), run(" {action}  ", faint)])
+  frame.put_row(0, frame.rows - 1, runs)
+}
+
 pub fn author(of: Verse) -> Str {
   if of.author is some(seat) { seat.title } else { "The host" }
 }

@@ -138,7 +138,7 @@ fn your_best(sight: Sight, last: [Card], before: [Card]) -> Int {
   var top = points_from(sight.your_hand, last, before)
   for place, card in sight.stream {
     if cost_of(place) <= sight.your_breaths {
-      top = max(top, points_from(sight.your_hand + [card], last, before))
+      top = max(top, points_from((copy sight.your_hand) + [card], last, before))
     }
   }
 

@@ -1,17 +1,34 @@
-// Puts a page on the screen, and says what each key does.
+// Puts a page on the screen, and passes on keys and time.
 import extra/term_ui as ui
 import extra/tui { Frame }
 import ./app { App }
 import ./game
 import ./garden
+import ./keys
 import ./paint
 
 const max_rows = 29
 
+// A rival pauses before moving, and for longer if there's a new verse to read.
+const rival_pause = 900ms
+const reading_pause = 1500ms
+
 // This runs again after every key or timer, so it changes the state only inside a handler.
 pub fn show(edit state: App) {
   ui.canvas((edit frame) => draw(edit frame, state))
-  if ui.is_pressed(:char('q')) { ui.quit() }
+  ui.intercept_keys(event => {
+    :key(key, :plain) = event else return false
+    if key is :char('q') { ui.quit() } else { keys.press(edit state, key) }
+    true
+  })
+
+  pace_rivals(edit state)
+}
+
+fn pace_rivals(edit state: App) {
+  if state.rival_to_move() is none { return }
+  pause = if state.has_new_verse { rival_pause + reading_pause } else { rival_pause }
+  if ui.after("rival after move {state.game.moves}", pause) { state.move_rival() }
 }
 
 // Centers the page in a large terminal.
@@ -27,5 +44,6 @@ fn draw(edit frame: Frame, state: App) {
   heading = "Cup {state.game.cup} of {game.cups} · deal {state.seed}"
   paint.put_right(edit page, 0, heading, paint.faint)
   garden.draw(edit page, state)
+  paint.key_help(edit page, keys.help(state))
   frame.put_frame((frame.columns - page.columns) / 2, (frame.rows - page.rows) / 2, page)
 }

@@ -1,0 +1,38 @@
+// What each key does.
+import extra/tui { Key }
+import ./app { App }
+
+pub const hand_keys = "abcde"
+
+pub fn press(edit state: App, key: Key) {
+  state.notice.clear()
+  match key {
+    :char(digit) if digit is '1'..='5' => state.reach(Int(digit) - Int('1'))
+    :char(letter) if letter is 'a'..='e' => state.choose_card(Int(letter) - Int('a'))
+    :backspace | :escape => state.take_back()
+    _ if state.reaching_for is not none =>
+      state.notice = "First choose a card to let go, or press Esc."
+    :tab => state.suggest()
+    :enter => state.recite()
+    :char(' ') if state.rival_to_move() is not none => state.move_rival()
+    :char(' ') => state.wait()
+    :char('x') => state.drink()
+    else => {}
+  }
+}
+
+// Returns the keys that matter most just now, each with what it does.
+pub fn help(state: App) -> List<(Str, Str)> {
+  if state.reaching_for is not none {
+    return [("a-e", "let that card go"), ("Esc", "keep them all")]
+  }
+
+  arranging: List<(Str, Str)> = [("a-e", "arrange"), ("Tab", "best")]
+  if state.game.turn() != :you { return arranging + [("Space", "hurry")] }
+  if state.game.poet(:you).is_out_of_time() {
+    return arranging + [("Enter", "recite"), ("x", "drink")]
+  }
+
+  if state.game.may_draft(:you) { return [("1-5", "take")] + arranging + [("Enter", "recite")] }
+  arranging + [("Enter", "recite"), ("Space", "wait")]
+}
