@@ -6,6 +6,10 @@ import ./game { Game, Refusal, hand_limit }
 import ./link { Fault, max_images }
 import ./rival
 
+pub const verses_per_page = 4
+
+pub type Page = garden | poem
+
 // What a poet did on their latest turn.
 pub data Deed { took: Card? = none, outcome: Outcome = :waited, is_aimed_at_you: Bool = false }
 pub type Outcome = waited | recited(points: Int) | drank
@@ -13,6 +17,9 @@ pub type Outcome = waited | recited(points: Int) | drank
 pub type App {
   pub readonly seed: u32,
   pub readonly game: Game,
+  pub readonly page: Page = :garden,
+  // The verse at the top of the poem's page.
+  pub readonly first_shown: Size = 0,
   // The cards of the player's hand that they've arranged so far.
   pub readonly verse: List<Card> = [],
   // The place in the stream that the player wants, while they choose a card to let go.
@@ -25,6 +32,19 @@ pub type App {
 }
 
 pub fn App.new(seed: u32) -> App { App { seed, game: Game.new(seed) } }
+
+// Turns to a page, or back to the garden if that page is already open. A finished poem opens at its
+// beginning, and an unfinished one at its end.
+pub fn App.toggle(edit self, page: Page) {
+  @page = if @page == page { :garden } else { page }
+  @first_shown = if @game.is_over() { 0 } else { @last_scroll() }
+}
+
+pub fn App.scroll(edit self, verses: Int) {
+  @first_shown = (@first_shown + verses).clamp(0, @last_scroll())
+}
+
+fn App.last_scroll(self) -> Size { max(@game.chain.verses.size - verses_per_page, 0) }
 
 table explain(refusal: Refusal) -> Str {
   :not_your_turn       => "It's another poet's turn."
@@ -135,6 +155,7 @@ fn App.record(edit self, seat: Seat, deed: Deed) {
   @deeds[Int(seat)] = deed
   @has_new_verse = deed.outcome is :recited(_)
   @notice.clear()
+  if @game.is_over() { @toggle(:poem) }
 }
 
 fn App.refuse(edit self, refusal: Refusal) { @notice = explain(refusal) }

@@ -1,11 +1,25 @@
 // What each key does.
 import extra/tui { Key }
-import ./app { App }
+import ./app { App, verses_per_page }
 
 pub const hand_keys = "abcde"
 
 pub fn press(edit state: App, key: Key) {
   state.notice.clear()
+  match key {
+    :char('p') => state.toggle(:poem)
+    _ if state.page is :garden => press_in_garden(edit state, key)
+    :escape => state.toggle(:garden)
+    :up => state.scroll(-1)
+    :down => state.scroll(1)
+    :page_up => state.scroll(-verses_per_page)
+    :page_down | :char(' ') => state.scroll(verses_per_page)
+    else => {}
+  }
+}
+
+fn press_in_garden(edit state: App, key: Key) {
+  if state.game.is_over() { return }
   match key {
     :char(digit) if digit is '1'..='5' => state.reach(Int(digit) - Int('1'))
     :char(letter) if letter is 'a'..='e' => state.choose_card(Int(letter) - Int('a'))
@@ -23,6 +37,14 @@ pub fn press(edit state: App, key: Key) {
 
 // Returns the keys that matter most just now, each with what it does.
 pub fn help(state: App) -> List<(Str, Str)> {
+  match state.page {
+    :garden => moves(state) + [("p", "poem"), ("q", "quit")]
+    :poem => [("↑↓", "scroll"), ("Esc", "garden"), ("q", "quit")]
+  }
+}
+
+fn moves(state: App) -> List<(Str, Str)> {
+  if state.game.is_over() { return [] }
   if state.reaching_for is not none {
     return [("a-e", "let that card go"), ("Esc", "keep them all")]
   }

@@ -6,6 +6,7 @@ import ./game
 import ./garden
 import ./keys
 import ./paint
+import ./reading
 
 const max_rows = 29
 
@@ -25,8 +26,9 @@ pub fn show(edit state: App) {
   pace_rivals(edit state)
 }
 
+// Rivals wait while the player is on another page.
 fn pace_rivals(edit state: App) {
-  if state.rival_to_move() is none { return }
+  if state.page is not :garden or state.rival_to_move() is none { return }
   pause = if state.has_new_verse { rival_pause + reading_pause } else { rival_pause }
   if ui.after("rival after move {state.game.moves}", pause) { state.move_rival() }
 }
@@ -43,7 +45,11 @@ fn draw(edit frame: Frame, state: App) {
   page.put(0, 0, "Before the Cup Arrives", paint.strong)
   heading = "Cup {state.game.cup} of {game.cups} · deal {state.seed}"
   paint.put_right(edit page, 0, heading, paint.faint)
-  garden.draw(edit page, state)
+  match state.page {
+    :garden => garden.draw(edit page, state)
+    :poem => reading.draw(edit page, state)
+  }
+
   paint.key_help(edit page, keys.help(state))
   frame.put_frame((frame.columns - page.columns) / 2, (frame.rows - page.rows) / 2, page)
 }

@@ -1,5 +1,7 @@
 // A Session runs the view with no terminal.
 
+import ./words
+
 type Player { state: App, session: ui.Session }
 
 fn Player.new(seed: u32, size: (Int, Int) = (80, 24)) -> Player {
@@ -26,6 +28,27 @@ fn Player.let_pass(edit self, time: Duration) -> Text {
 
 fn Player.hurry_rivals(edit self) {
   while @state.rival_to_move() is not none { _ = @press(" ") }
+}
+
+// Takes the nearest card on each turn, and recites the best verse as soon as there is one.
+fn Player.play_to_the_end(edit self) {
+  while not @state.game.is_over() {
+    _ = @press(
+      if @state.rival_to_move() is not none {
+        " "
+      } else if @state.best_verse() is not none {
+        "\t\r"
+      } else if @state.game.poet(:you).is_out_of_time() {
+        "x"
+      } else if not @state.game.may_draft(:you) {
+        " "
+      } else if @state.game.poet(:you).hand.size == game.hand_limit {
+        "1a"
+      } else {
+        "1"
+      }
+    )
+  }
 }
 
 test "the garden shows the host's verse, the stream and your hand" {
@@ -100,4 +123,26 @@ test "a full hand asks which card to let go, and the cup is drunk if there's no 
   expect not player.state.game.poet(:you).hand.has(:inn_rooster) and player.state.verse.is_empty()
   expect player.press(" ").contains("press x to drink it")
   expect player.press("x").contains("drank the cup")
+}
+
+test "rivals wait while the poem is being read" {
+  var player = Player.new(1)
+  expect player.press("a\rp").contains("Verses 1 to 2 of 2")
+  _ = player.let_pass(1m)
+  expect player.press("\x1b").contains("Komachi is composing")
+}
+
+test "the game ends on the poem, where every line and every reason can be read" {
+  var player = Player.new(u32(each(1..4)))
+  player.play_to_the_end()
+  poem = copy player.state.game.chain
+  var seen = player.screen()
+  expect seen.contains("the prize") and seen.contains("Verses 1 to 4")
+  for _ in 0..5 { seen.add(player.press(" ")) }
+  for at, verse in poem.verses {
+    expect words.lines_of(verse.cards).all(line => seen.contains(line))
+    expect at == 0 or seen.contains(paint.reason_text(poem.reason_at(at)))
+  }
+
+  expect player.press("\x1b").contains("The last cup has passed")
 }

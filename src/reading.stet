@@ -1,0 +1,56 @@
+// The page that shows the whole poem, with the reason for every link, and who has won.
+import extra/tui { Frame }
+import ./app { App, verses_per_page }
+import ./chain { Chain, Seat }
+import ./paint { run }
+import ./words
+
+pub fn draw(edit frame: Frame, state: App) {
+  poem = state.game.chain
+  standings = Seat.all.sorted_by(seat => -poem.points_of(seat))
+  scores = standings.map(seat => "{seat.title} {poem.points_of(seat)}").join(" · ")
+  paint.put_right(edit frame, 1, scores, paint.plain)
+  if state.game.is_over() { frame.put(0, 1, outcome(poem.leaders()), paint.gold) }
+
+  end = min(state.first_shown + verses_per_page, poem.verses.size)
+  title = "Verses {state.first_shown + 1} to {end} of {poem.verses.size}"
+  paint.rule(edit frame, 2, title, paint.faint)
+  var row = 3
+  for at in state.first_shown..end { row = draw_verse(edit frame, row, poem, at) + 1 }
+  frame.put(0, frame.rows - 2, state.notice, paint.lacquer)
+}
+
+// Returns the row after the last one that it drew on.
+fn draw_verse(edit frame: Frame, row: Int, poem: Chain, at: Size) -> Int {
+  verse = poem.verses[at]
+  lines = words.lines_of(verse.cards)
+  frame.put(
+    0,
+    row,
+    paint.author(verse),
+    if verse.author == :you { paint.gold } else { paint.plain },
+  )
+  for number, line in lines {
+    card = verse.cards[number]
+    frame.put(12, row + number, line, paint.verse)
+    frame.put(56, row + number, "{card.first.title()} {card.second.title()}", paint.faint)
+  }
+
+  if at == 0 { return row + lines.size }
+  reason = paint.reason_text(poem.reason_at(at))
+  frame.put(min(12, paint.width - reason.size), row + lines.size, reason, paint.water)
+  row + lines.size + 1
+}
+
+fn outcome(leaders: [Seat]) -> Text {
+  match leaders {
+    [:you] => "You take the prize!"
+    [winner] => "{winner.title} takes the prize."
+    else => if leaders.has(:you) { "You share the prize!" } else { "Your rivals share the prize." }
+  }
+}
+
+expect outcome([:you]) == "You take the prize!"
+expect outcome([:komachi]) == "Komachi takes the prize."
+expect outcome([:you, :shonagon]) == "You share the prize!"
+expect outcome([:komachi, :shonagon]) == "Your rivals share the prize."
