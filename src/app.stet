@@ -4,6 +4,7 @@ import ./cards { Card }
 import ./chain { Seat }
 import ./game { Game, Refusal, hand_limit }
 import ./link { Fault, max_images }
+import ./poem_file
 import ./rival
 
 pub const verses_per_page = 4
@@ -27,6 +28,7 @@ pub type App {
   pub readonly deeds: [Deed; 4] = [Deed {}; 4],
   // Whether the latest move was a verse, which takes a moment to read.
   pub readonly has_new_verse: Bool = false,
+  pub readonly saved_as: Text? = none,
   // Why the latest key was refused.
   pub notice: Text = "",
 }
@@ -45,6 +47,20 @@ pub fn App.scroll(edit self, verses: Int) {
 }
 
 fn App.last_scroll(self) -> Size { max(@game.chain.verses.size - verses_per_page, 0) }
+
+pub fn App.save(edit self) {
+  if not @game.is_over() {
+    @notice = "The poem can be saved once the last cup has passed."
+    return
+  }
+
+  if @page is not :poem { @toggle(:poem) }
+  if @saved_as is not none { return }
+  @saved_as = poem_file.save(@game.chain, @seed) catch e {
+    @notice = "Not saved: {e}"
+    return
+  }
+}
 
 table explain(refusal: Refusal) -> Str {
   :not_your_turn       => "It's another poet's turn."

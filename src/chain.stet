@@ -13,6 +13,10 @@ pub table Seat | title: Str {
 // The host's opening verse has no author.
 pub data Verse { author: Seat?, cards: List<Card> }
 
+pub fn Verse.signature(self) -> Str {
+  if @author is some(seat) { seat.title } else { "The host" }
+}
+
 pub type Chain { pub readonly verses: List<Verse> } where verses.size >= 1
   claim every at in 1..@verses.size {
     is_allowed(

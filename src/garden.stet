@@ -41,7 +41,7 @@ fn draw_chain(edit frame: Frame, row: Int, poem: Chain) {
 }
 
 fn draw_verse(edit frame: Frame, column: Int, row: Int, heading: Run, verse: Verse) {
-  frame.put_row(column, row, [heading, run(" · {paint.author(verse)}", paint.faint)])
+  frame.put_row(column, row, [heading, run(" · {verse.signature()}", paint.faint)])
   for at, line in words.lines_of(verse.cards) {
     frame.put(column + 2, row + 1 + at, line, paint.verse)
   }

@@ -8,6 +8,7 @@ pub fn press(edit state: App, key: Key) {
   state.notice.clear()
   match key {
     :char('p') => state.toggle(:poem)
+    :char('s') => state.save()
     _ if state.page is :garden => press_in_garden(edit state, key)
     :escape => state.toggle(:garden)
     :up => state.scroll(-1)
@@ -39,12 +40,13 @@ fn press_in_garden(edit state: App, key: Key) {
 pub fn help(state: App) -> List<(Str, Str)> {
   match state.page {
     :garden => moves(state) + [("p", "poem"), ("q", "quit")]
-    :poem => [("↑↓", "scroll"), ("Esc", "garden"), ("q", "quit")]
+    :poem => moves(state) + [("↑↓", "scroll"), ("Esc", "garden"), ("q", "quit")]
   }
 }
 
 fn moves(state: App) -> List<(Str, Str)> {
-  if state.game.is_over() { return [] }
+  if state.game.is_over() { return [("s", "save the poem")] }
+  if state.page is not :garden { return [] }
   if state.reaching_for is not none {
     return [("a-e", "let that card go"), ("Esc", "keep them all")]
   }

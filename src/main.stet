@@ -9,6 +9,9 @@ import extra/term_ui as ui
 import ./app { App }
 import ./view
 
+// No file is ever replaced or removed.
+claim never uses files except [io.save_new]
+
 // Before the Cup Arrives: a card drafting game of linked verse.
 data Options {
   seed: u32?,  // deal the same cards as an earlier game

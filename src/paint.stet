@@ -1,7 +1,7 @@
 // The colors, and the pieces that the screens are drawn from.
 import extra/tui { Frame, Run, Style }
 import ./cards { Card, Theme }
-import ./chain { Chain, Verse }
+import ./chain { Chain }
 import ./link { has_theme }
 import ./score { Reason }
 
@@ -39,10 +39,6 @@ pub fn rule(edit frame: Frame, row: Int, title: Str, style: Style) {
 pub fn key_help(edit frame: Frame, keys: [(Str, Str)]) {
   runs = keys.flat_map(((key, action)) => [run(key, gold), run(" {action}  ", faint)])
   frame.put_row(0, frame.rows - 1, runs)
-}
-
-pub fn author(of: Verse) -> Str {
-  if of.author is some(seat) { seat.title } else { "The host" }
 }
 
 // The longest reasons only fit on a row without their parentheses.

@@ -17,19 +17,18 @@ pub fn draw(edit frame: Frame, state: App) {
   paint.rule(edit frame, 2, title, paint.faint)
   var row = 3
   for at in state.first_shown..end { row = draw_verse(edit frame, row, poem, at) + 1 }
-  frame.put(0, frame.rows - 2, state.notice, paint.lacquer)
+  if not state.notice.is_empty() {
+    frame.put(0, frame.rows - 2, state.notice, paint.lacquer)
+  } else if state.saved_as is some(name) {
+    frame.put(0, frame.rows - 2, "Saved as {name}", paint.open)
+  }
 }
 
 // Returns the row after the last one that it drew on.
 fn draw_verse(edit frame: Frame, row: Int, poem: Chain, at: Size) -> Int {
   verse = poem.verses[at]
   lines = words.lines_of(verse.cards)
-  frame.put(
-    0,
-    row,
-    paint.author(verse),
-    if verse.author == :you { paint.gold } else { paint.plain },
-  )
+  frame.put(0, row, verse.signature(), if verse.author == :you { paint.gold } else { paint.plain })
   for number, line in lines {
     card = verse.cards[number]
     frame.put(12, row + number, line, paint.verse)

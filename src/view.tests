@@ -1,6 +1,10 @@
 // A Session runs the view with no terminal.
 
+import io
+import system { FakeDisk }
 import ./words
+
+with Fs, Disk, FileInfo, FileControl = FakeDisk.new()
 
 type Player { state: App, session: ui.Session }
 
@@ -145,4 +149,19 @@ test "the game ends on the poem, where every line and every reason can be read" 
   }
 
   expect player.press("\x1b").contains("The last cup has passed")
+}
+
+test "a finished poem is saved once, and a save that fails can be tried again" {
+  var player = Player.new(1)
+  expect player.press("s").contains("once the last cup has passed")
+  player.play_to_the_end()
+  Fs.free_bytes = 0
+  expect player.press("s").contains("Not saved")
+  Fs.free_bytes = 1 << 20
+  expect player.press("ss").contains("Saved as poem-1.txt")
+  expect io.list_names(".") == ["poem-1.txt"]
+
+  saved = io.read_text("poem-1.txt")
+  lines = player.state.game.chain.verses.flat_map(verse => words.lines_of(verse.cards))
+  expect lines.all(line => saved.count(line) == 1)
 }
