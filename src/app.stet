@@ -9,7 +9,7 @@ import ./rival
 
 pub const verses_per_page = 4
 
-pub type Page = garden | poem
+pub type Page = garden | poem | rivals | rules
 
 // What a poet did on their latest turn.
 pub data Deed { took: Card? = none, outcome: Outcome = :waited, is_aimed_at_you: Bool = false }
@@ -18,7 +18,7 @@ pub type Outcome = waited | recited(points: Int) | drank
 pub type App {
   pub readonly seed: u32,
   pub readonly game: Game,
-  pub readonly page: Page = :garden,
+  pub readonly page: Page = :rules,
   // The verse at the top of the poem's page.
   pub readonly first_shown: Size = 0,
   // The cards of the player's hand that they've arranged so far.

@@ -8,9 +8,11 @@ pub fn press(edit state: App, key: Key) {
   state.notice.clear()
   match key {
     :char('p') => state.toggle(:poem)
+    :char('r') => state.toggle(:rivals)
+    :char('?') => state.toggle(:rules)
     :char('s') => state.save()
     _ if state.page is :garden => press_in_garden(edit state, key)
-    :escape => state.toggle(:garden)
+    :escape | :enter => state.toggle(:garden)
     :up => state.scroll(-1)
     :down => state.scroll(1)
     :page_up => state.scroll(-verses_per_page)
@@ -39,8 +41,9 @@ fn press_in_garden(edit state: App, key: Key) {
 // Returns the keys that matter most just now, each with what it does.
 pub fn help(state: App) -> List<(Str, Str)> {
   match state.page {
-    :garden => moves(state) + [("p", "poem"), ("q", "quit")]
+    :garden => moves(state) + [("p", "poem"), ("r", "rivals"), ("?", "rules"), ("q", "quit")]
     :poem => moves(state) + [("↑↓", "scroll"), ("Esc", "garden"), ("q", "quit")]
+    :rivals | :rules => [("Enter", "to the garden"), ("q", "quit")]
   }
 }
 
@@ -51,7 +54,7 @@ fn moves(state: App) -> List<(Str, Str)> {
     return [("a-e", "let that card go"), ("Esc", "keep them all")]
   }
 
-  arranging: List<(Str, Str)> = [("a-e", "arrange"), ("Tab", "best")]
+  arranging: List<(Str, Str)> = [("a-e", "verse"), ("Tab", "best")]
   if state.game.turn() != :you { return arranging + [("Space", "hurry")] }
   if state.game.poet(:you).is_out_of_time() {
     return arranging + [("Enter", "recite"), ("x", "drink")]

@@ -4,6 +4,7 @@ import extra/tui { Frame }
 import ./app { App }
 import ./game
 import ./garden
+import ./guide
 import ./keys
 import ./paint
 import ./reading
@@ -48,6 +49,8 @@ fn draw(edit frame: Frame, state: App) {
   match state.page {
     :garden => garden.draw(edit page, state)
     :poem => reading.draw(edit page, state)
+    :rivals => guide.draw_rivals(edit page, state.game)
+    :rules => guide.draw_rules(edit page)
   }
 
   paint.key_help(edit page, keys.help(state))

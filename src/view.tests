@@ -8,8 +8,11 @@ with Fs, Disk, FileInfo, FileControl = FakeDisk.new()
 
 type Player { state: App, session: ui.Session }
 
+// Returns a player who has gone past the rules.
 fn Player.new(seed: u32, size: (Int, Int) = (80, 24)) -> Player {
-  Player { state: App.new(seed), session: ui.Session.new(size) }
+  var state = App.new(seed)
+  state.toggle(:garden)
+  Player { state, session: ui.Session.new(size) }
 }
 
 fn Player.screen(edit self) -> Text {
@@ -164,4 +167,24 @@ test "a finished poem is saved once, and a save that fails can be tried again" {
   saved = io.read_text("poem-1.txt")
   lines = player.state.game.chain.verses.flat_map(verse => words.lines_of(verse.cards))
   expect lines.all(line => saved.count(line) == 1)
+}
+
+test "the game opens on the rules, and ? brings them back" {
+  var player = Player { state: App.new(1), session: ui.Session.new((80, 24)) }
+  expect player.press("1").contains("Four poets sit") and player.state.game.moves == 0
+  expect player.press("\r").contains("Your turn.")
+  expect player.press("?").contains("Four poets sit")
+}
+
+test "r shows every rival's hand" {
+  var player = Player.new(1)
+  screen = player.press("r")
+  expect player.state.game.poets[1..].all(
+    poet => poet.hand.all(card => screen.contains(card.title()))
+  )
+}
+
+test "the list of keys fits on its row" {
+  var player = Player.new(1)
+  for typed in ["", "1", " "] { expect player.press(typed).trim_end().ends_with("q quit") }
 }
