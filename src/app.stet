@@ -31,6 +31,8 @@ pub type App {
   pub readonly saved_as: Text? = none,
   // Why the latest key was refused.
   pub notice: Text = "",
+  // The key that will discard this game if it's pressed again straight away.
+  pub warned_of: Char? = none,
 }
 
 pub fn App.new(seed: u32) -> App { App { seed, game: Game.new(seed) } }
@@ -47,6 +49,11 @@ pub fn App.scroll(edit self, verses: Int) {
 }
 
 fn App.last_scroll(self) -> Size { max(@game.chain.verses.size - verses_per_page, 0) }
+
+pub fn App.has_unsaved_play(self) -> Bool { @game.moves > 0 and @saved_as is none }
+
+// The deals go round, so the largest is followed by 0.
+pub fn App.deal_again(edit self) { self = App { ..App.new(@seed +% 1), page: :garden } }
 
 pub fn App.save(edit self) {
   if not @game.is_over() {

@@ -22,7 +22,7 @@ pub fn draw(edit frame: Frame, state: App) {
   draw_stream(edit frame, 7 + 2 * gap, state)
   for seat in Seat.all { draw_poet(edit frame, 12 + 3 * gap + Int(seat), state, seat) }
   draw_hand(edit frame, 16 + 4 * gap, state)
-  draw_your_verse(edit frame, 21 + 4 * gap, state)
+  draw_your_verse(edit frame, 21 + 5 * gap, state)
 }
 
 fn draw_chain(edit frame: Frame, row: Int, poem: Chain) {
@@ -152,9 +152,8 @@ fn draw_your_verse(edit frame: Frame, row: Int, state: App) {
   poem = state.game.chain
   lines = words.lines_of(state.verse).join(" / ")
   frame.put(0, row, tui.truncate(lines, paint.width), paint.verse)
-  verdict = if not state.notice.is_empty() {
-    run(state.notice, paint.lacquer)
-  } else if state.verse.is_empty() {
+  if not state.notice.is_empty() { return }  // The notice takes this row.
+  verdict = if state.verse.is_empty() {
     run("Arrange a verse with the letters on your cards.", paint.faint)
   } else if poem.fault(state.verse) is some(fault) {
     run("{fault}", paint.stale)

@@ -1,4 +1,5 @@
 // What each key does.
+import extra/term_ui as ui
 import extra/tui { Key }
 import ./app { App, verses_per_page }
 
@@ -6,7 +7,13 @@ pub const hand_keys = "abcde"
 
 pub fn press(edit state: App, key: Key) {
   state.notice.clear()
+  warned_of = state.warned_of.take()
   match key {
+    :char('q') if state.has_unsaved_play() and warned_of != 'q' => warn(edit state, 'q', "quit")
+    :char('q') => ui.quit()
+    :char('n') if not state.game.is_over() => {}
+    :char('n') if state.has_unsaved_play() and warned_of != 'n' => warn(edit state, 'n', "deal")
+    :char('n') => state.deal_again()
     :char('p') => state.toggle(:poem)
     :char('r') => state.toggle(:rivals)
     :char('?') => state.toggle(:rules)
@@ -19,6 +26,11 @@ pub fn press(edit state: App, key: Key) {
     :page_down | :char(' ') => state.scroll(verses_per_page)
     else => {}
   }
+}
+
+fn warn(edit state: App, key: Char, action: Str) {
+  state.warned_of = key
+  state.notice = "This poem isn't saved. Press {key} again to {action} anyway."
 }
 
 fn press_in_garden(edit state: App, key: Key) {
@@ -48,7 +60,7 @@ pub fn help(state: App) -> List<(Str, Str)> {
 }
 
 fn moves(state: App) -> List<(Str, Str)> {
-  if state.game.is_over() { return [("s", "save the poem")] }
+  if state.game.is_over() { return [("s", "save the poem"), ("n", "new game")] }
   if state.page is not :garden { return [] }
   if state.reaching_for is not none {
     return [("a-e", "let that card go"), ("Esc", "keep them all")]

@@ -17,9 +17,7 @@ pub fn draw(edit frame: Frame, state: App) {
   paint.rule(edit frame, 2, title, paint.faint)
   var row = 3
   for at in state.first_shown..end { row = draw_verse(edit frame, row, poem, at) + 1 }
-  if not state.notice.is_empty() {
-    frame.put(0, frame.rows - 2, state.notice, paint.lacquer)
-  } else if state.saved_as is some(name) {
+  if state.notice.is_empty() and state.saved_as is some(name) {
     frame.put(0, frame.rows - 2, "Saved as {name}", paint.open)
   }
 }

@@ -20,16 +20,17 @@ pub fn show(edit state: App) {
   ui.canvas((edit frame) => draw(edit frame, state))
   ui.intercept_keys(event => {
     :key(key, :plain) = event else return false
-    if key is :char('q') { ui.quit() } else { keys.press(edit state, key) }
+    keys.press(edit state, key)
     true
   })
 
   pace_rivals(edit state)
 }
 
-// Rivals wait while the player is on another page.
+// Rivals wait while the player is on another page, or has been asked to confirm something.
 fn pace_rivals(edit state: App) {
-  if state.page is not :garden or state.rival_to_move() is none { return }
+  if state.page is not :garden or state.warned_of is not none { return }
+  if state.rival_to_move() is none { return }
   pause = if state.has_new_verse { rival_pause + reading_pause } else { rival_pause }
   if ui.after("rival after move {state.game.moves}", pause) { state.move_rival() }
 }
@@ -53,6 +54,7 @@ fn draw(edit frame: Frame, state: App) {
     :rules => guide.draw_rules(edit page)
   }
 
+  page.put(0, page.rows - 2, state.notice, paint.lacquer)
   paint.key_help(edit page, keys.help(state))
   frame.put_frame((frame.columns - page.columns) / 2, (frame.rows - page.rows) / 2, page)
 }

@@ -188,3 +188,39 @@ test "the list of keys fits on its row" {
   var player = Player.new(1)
   for typed in ["", "1", " "] { expect player.press(typed).trim_end().ends_with("q quit") }
 }
+
+test "q asks before it throws a game away" {
+  var player = Player.new(1)
+  expect player.press("1 q").contains("Press q again to quit")
+  expect player.let_pass(1m).contains("Press q again to quit")
+  _ = player.press("aq")
+  expect not player.session.has_quit()
+  _ = player.press("q")
+  expect player.session.has_quit()
+}
+
+test "n deals again only after the end, and asks first if the poem isn't saved" {
+  var player = Player.new(u32.max_value())
+  expect player.press("nn").contains("deal 4294967295")
+  player.play_to_the_end()
+  expect player.press("n").contains("Press n again to deal")
+  expect player.press("n").contains("Cup 1 of 5 · deal 0")
+  player.play_to_the_end()
+  expect player.press("sn").contains("Cup 1 of 5 · deal 1")
+}
+
+test "whatever is pressed, the game can be finished" (seed: u32, choices: List<u8>) {
+  typed = [
+    "1", "2", "3", "5", "a", "b", "c", "e", "\t", "\r", " ", " ", " ", "x", "\x7f", "p", "r", "s",
+  ]
+  var player = Player.new(seed)
+  for choice in choices {
+    _ = player.press(typed[choice % typed.size])
+    expect player.state.verse.all(card => player.state.game.poet(:you).hand.has(card))
+    expect player.state.reaching_for is none or player.state.game.may_draft(:you)
+  }
+
+  _ = player.press("\x1b\x1b")
+  player.play_to_the_end()
+  expect player.state.game.is_over()
+}
