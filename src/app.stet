@@ -2,12 +2,13 @@
 import ./arrange
 import ./cards { Card }
 import ./chain { Seat }
-import ./game { Game, Refusal, hand_limit }
+import ./game { Game, Refusal, breaths_per_cup, hand_limit }
 import ./link { Fault, max_images }
 import ./poem_file
 import ./rival
 
 pub const verses_per_page = 4
+pub const steps_per_breath = 3
 
 pub type Page = garden | poem | rivals | rules
 
@@ -28,6 +29,8 @@ pub type App {
   pub readonly deeds: [Deed; 4] = [Deed {}; 4],
   // Whether the latest move was a verse, which takes a moment to read.
   pub readonly has_new_verse: Bool = false,
+  // How far each poet's cup is drawn from them. It drifts to where the game has it.
+  pub readonly cup_steps: [Int; 4] = [breaths_per_cup * steps_per_breath; 4],
   pub readonly saved_as: Text? = none,
   // Why the latest key was refused.
   pub notice: Text = "",
@@ -49,6 +52,21 @@ pub fn App.scroll(edit self, verses: Int) {
 }
 
 fn App.last_scroll(self) -> Size { max(@game.chain.verses.size - verses_per_page, 0) }
+
+fn App.true_cup_steps(self, seat: Seat) -> Int {
+  @game.poet(seat).breaths_left() * steps_per_breath
+}
+
+pub fn App.are_cups_adrift(self) -> Bool {
+  Seat.all.any(seat => @cup_steps[Int(seat)] != @true_cup_steps(seat))
+}
+
+// A cup drifts downstream a step at a time, and a new one appears upstream at once.
+pub fn App.drift_cups(edit self) {
+  for seat in Seat.all {
+    @cup_steps[Int(seat)] = max(@cup_steps[Int(seat)] - 1, @true_cup_steps(seat))
+  }
+}
 
 pub fn App.has_unsaved_play(self) -> Bool { @game.moves > 0 and @saved_as is none }
 

@@ -1,7 +1,7 @@
 // The main screen. From the top, it has the last two verses, the stream, the four poets with their
 // cups, and the player's hand.
 import extra/tui { Frame, Run }
-import ./app { App, Deed }
+import ./app { App, Deed, steps_per_breath }
 import ./cards { Theme }
 import ./chain { Chain, Seat, Verse }
 import ./game { breaths_per_cup, cost_of }
@@ -11,16 +11,19 @@ import ./paint { run }
 import ./score
 import ./words
 
-const cells_per_breath = 3
 const cup_picture = `\_/`
 const ripples = "~  ~~   ≈ ~    ~~~  ~   ≈~  "
 
-pub fn draw(edit frame: Frame, state: App) {
+// The ripples have moved `drift` cells downstream.
+pub fn draw(edit frame: Frame, state: App, drift: Int) {
   // A tall terminal gets a blank row between the parts.
   gap = Int(frame.rows >= paint.height + 5)
   draw_chain(edit frame, 1 + gap, state.game.chain)
-  draw_stream(edit frame, 7 + 2 * gap, state)
-  for seat in Seat.all { draw_poet(edit frame, 12 + 3 * gap + Int(seat), state, seat) }
+  draw_stream(edit frame, 7 + 2 * gap, state, drift)
+  for seat in Seat.all {
+    draw_poet(edit frame, 12 + 3 * gap + Int(seat), state, seat, drift)
+  }
+
   draw_hand(edit frame, 16 + 4 * gap, state)
   draw_your_verse(edit frame, 21 + 5 * gap, state)
 }
@@ -54,16 +57,21 @@ fn open_themes(poem: Chain) -> Text {
   open.map(theme => theme.title() + if has_theme(final_image, theme) { "~" } else { "" }).join(" ")
 }
 
-fn draw_water(edit frame: Frame, column: Int, row: Int, cells: Int) {
+fn draw_water(edit frame: Frame, column: Int, row: Int, cells: Int, drift: Int) {
   pattern = ripples.char_list()
   for cell in 0..cells {
-    frame.put(column + cell, row, "{pattern[(cell + 11 * row) % pattern.size]}", paint.water)
+    frame.put(
+      column + cell,
+      row,
+      "{pattern[(cell + drift + 11 * row) % pattern.size]}",
+      paint.water,
+    )
   }
 }
 
-fn draw_stream(edit frame: Frame, row: Int, state: App) {
+fn draw_stream(edit frame: Frame, row: Int, state: App, drift: Int) {
   current = state.game
-  draw_water(edit frame, 0, row, paint.width)
+  draw_water(edit frame, 0, row, paint.width, drift)
   frame.put(0, row, "near ", paint.water)
   paint.put_right(edit frame, row, " upstream", paint.water)
   you = current.poet(:you)
@@ -83,17 +91,17 @@ fn draw_stream(edit frame: Frame, row: Int, state: App) {
 fn breaths(count: Int) -> Text { count.with_noun("breath", "breaths") }
 
 // Each poet sits at the left of a lane of water, and the cup floats down it from the right.
-fn draw_poet(edit frame: Frame, row: Int, state: App, seat: Seat) {
+fn draw_poet(edit frame: Frame, row: Int, state: App, seat: Seat, drift: Int) {
   poet = state.game.poet(seat)
   is_up = state.game.turn() == seat
   name = "{if is_up { "▸" } else { " " }} {seat.title}"
   frame.put(0, row, name, if is_up { paint.gold } else { paint.plain })
   frame.put(11, row, "{state.game.chain.points_of(seat)}".pad_start(3), paint.strong)
-  draw_water(edit frame, 15, row, breaths_per_cup * cells_per_breath + cup_picture.size)
+  draw_water(edit frame, 15, row, breaths_per_cup * steps_per_breath + cup_picture.size, drift)
   if poet.has_answered {
     frame.put(37, row, "answered", paint.faint)
   } else {
-    frame.put(15 + poet.breaths_left() * cells_per_breath, row, cup_picture, paint.lacquer)
+    frame.put(15 + state.cup_steps[Int(seat)], row, cup_picture, paint.lacquer)
     style = if poet.breaths_left() <= 1 { paint.lacquer } else { paint.plain }
     frame.put(37, row, breaths(poet.breaths_left()), style)
   }

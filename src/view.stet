@@ -15,9 +15,13 @@ const max_rows = 29
 const rival_pause = 900ms
 const reading_pause = 1500ms
 
+const ripple_step = 600ms
+const cup_step = 50ms
+
 // This runs again after every key or timer, so it changes the state only inside a handler.
 pub fn show(edit state: App) {
-  ui.canvas((edit frame) => draw(edit frame, state))
+  drift = ui.elapsed().ms() / ripple_step.ms()
+  ui.canvas((edit frame) => draw(edit frame, state, drift))
   ui.intercept_keys(event => {
     :key(key, :plain) = event else return false
     keys.press(edit state, key)
@@ -25,6 +29,10 @@ pub fn show(edit state: App) {
   })
 
   pace_rivals(edit state)
+  if state.are_cups_adrift() and ui.every("cups", cup_step) { state.drift_cups() }
+
+  // This timer's only job is to make the view run again.
+  if state.page is :garden { _ = ui.every("ripples", ripple_step) }
 }
 
 // Rivals wait while the player is on another page, or has been asked to confirm something.
@@ -36,7 +44,7 @@ fn pace_rivals(edit state: App) {
 }
 
 // Centers the page in a large terminal.
-fn draw(edit frame: Frame, state: App) {
+fn draw(edit frame: Frame, state: App, drift: Int) {
   if frame.columns < paint.width or frame.rows < paint.height {
     frame.put(0, 0, "The garden needs {paint.width} by {paint.height}.", paint.strong)
     frame.put(0, 1, "Please enlarge the window.", paint.plain)
@@ -48,7 +56,7 @@ fn draw(edit frame: Frame, state: App) {
   heading = "Cup {state.game.cup} of {game.cups} · deal {state.seed}"
   paint.put_right(edit page, 0, heading, paint.faint)
   match state.page {
-    :garden => garden.draw(edit page, state)
+    :garden => garden.draw(edit page, state, drift)
     :poem => reading.draw(edit page, state)
     :rivals => guide.draw_rivals(edit page, state.game)
     :rules => guide.draw_rules(edit page)

@@ -76,7 +76,9 @@ test "a window that's too small says so" {
 
 test "reaching upstream brings the cup closer" {
   var player = Player.new(1)
-  screen = player.press("3")
+  _ = player.press("3")
+  for _ in 0..12 { _ = player.let_pass(cup_step) }
+  screen = player.screen()
   lane = screen.lines().first_where(line => line.starts_with("▸ You")) else panic("no lane")
   expect lane.char_list().find('\\') == 24 and lane.contains("3 breaths  took Snow tracks")
   expect screen.count("too far") == 2
@@ -223,4 +225,11 @@ test "whatever is pressed, the game can be finished" (seed: u32, choices: List<u
   _ = player.press("\x1b\x1b")
   player.play_to_the_end()
   expect player.state.game.is_over()
+}
+
+test "the water moves by itself, and the cup doesn't" {
+  var player = Player.new(1)
+  before = player.screen()
+  after = player.let_pass(ripple_step)
+  expect before != after and after.count("6 breaths") == 4
 }
