@@ -55,14 +55,14 @@ pub fn draw_rules(edit frame: Frame) {
   frame.put(
     10,
     row,
-    "Every recited verse changes what the next one needs. Don't wait long.",
+    "A good verse scores 10 or more. Waiting helps, but the chain moves on.",
     paint.verse,
   )
 }
 
 const characters: [(Seat, Str); 3] = [
   (:komachi, "is patient, and waits for a fine verse"),
-  (:narihira, "is hasty, and recites as soon as he can"),
+  (:narihira, "is hasty, and seldom waits"),
   (:shonagon, "is sharp, and will give up points to deny you"),
 ]
 

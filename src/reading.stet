@@ -26,16 +26,16 @@ pub fn draw(edit frame: Frame, state: App) {
 fn draw_verse(edit frame: Frame, row: Int, poem: Chain, at: Size) -> Int {
   verse = poem.verses[at]
   lines = words.lines_of(verse.cards)
-  frame.put(0, row, verse.signature(), if verse.author == :you { paint.gold } else { paint.plain })
+  style = if verse.author == :you { paint.gold } else { paint.plain }
+  paint.put_right(edit frame, row, verse.signature(), style)
   for number, line in lines {
     card = verse.cards[number]
-    frame.put(12, row + number, line, paint.verse)
-    frame.put(56, row + number, "{card.first.title()} {card.second.title()}", paint.faint)
+    frame.put(2, row + number, line, paint.verse)
+    frame.put(46, row + number, "{card.first.title()} {card.second.title()}", paint.faint)
   }
 
   if at == 0 { return row + lines.size }
-  reason = paint.reason_text(poem.reason_at(at))
-  frame.put(min(12, paint.width - reason.size), row + lines.size, reason, paint.water)
+  frame.put(0, row + lines.size, paint.reason_text(poem.reason_at(at)), paint.water)
   row + lines.size + 1
 }
 

@@ -48,6 +48,7 @@ fn draw(edit frame: Frame, state: App, drift: Int) {
   if frame.columns < paint.width or frame.rows < paint.height {
     frame.put(0, 0, "The garden needs {paint.width} by {paint.height}.", paint.strong)
     frame.put(0, 1, "Please enlarge the window.", paint.plain)
+    frame.put(0, 2, state.notice, paint.lacquer)
     return
   }
 
