@@ -35,3 +35,15 @@ test "it says so if there's no terminal" {
   Terminal.attached = false
   expect main() == 1 and Log.lines.any(line => line.contains("can't use the terminal"))
 }
+
+test "--seed chooses the deal" {
+  run_as_written()
+  Env.arguments = ["--seed", "42"]
+  Stdin.after(1s, "q")
+  expect main() == 0 and Stdout.out.contains("deal 42")
+}
+
+test "a seed that's out of range is refused" {
+  Env.arguments = ["--seed", each("-1", "4294967296", "moon")]
+  expect main() == 2
+}

@@ -33,6 +33,13 @@ test "a rival sees that a near pick would float a card into your reach" {
   expect choose(Sight { ..sight, your_breaths: 1 }, temper_of(:shonagon)).pick?.card == :owl
 }
 
+test "a pick is only said to be aimed at you if it cost the rival something" {
+  sight = sight_with([:owl, :moonrise, :open_door], [:sparrows, :gulls])
+  plan = choose(sight, temper_of(:shonagon))
+  expect plan.pick?.card == :open_door and plan.is_aimed_at_you
+  expect not choose(Sight { ..sight, your_breaths: 0 }, temper_of(:shonagon)).is_aimed_at_you
+}
+
 test "on its last breath a rival recites if it can, and otherwise drinks" {
   for seat in rivals {
     sight = Sight { ..sight_with([:owl], []), breaths: 1 }

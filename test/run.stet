@@ -1,7 +1,7 @@
 // Types into the built program, PROGRAM, on a terminal of its own, and checks what it draws.
-//
-// Keep this to starting, a key or two and quitting. Test whole screens with a ui.Session.
+// It plays a whole game on a fresh deal, and saves the poem.
 import exec
+import io
 import net
 import settings
 import tasks
@@ -25,11 +25,27 @@ fn main() {
     input_permit: exec.any_input(),
   }
 
-  // To pass arguments, write "{program} ARG" in place of `program`.
   :started(child) = exec.start(program, options) else panic("it didn't start")
   terminal = Exec.stream(child, :input) else panic("it has no terminal")
   var screen = tui.Pane.new(80, 24, 0)
-  wait_for(terminal, edit screen, "Before the Cup Arrives")
+  wait_for(terminal, edit screen, "Four poets sit")
+  terminal.add("\r".bytes)
+  wait_for(terminal, edit screen, "Your turn")
+
+  // This waits for a rival to move by the real clock.
+  terminal.add("5 ".bytes)
+  wait_for(terminal, edit screen, "Narihira is composing")
+
+  // Each round of these keys makes at least one move, whoever's turn it is, and a game has at
+  // most 140.
+  terminal.add("1a\t\rx ".repeat(140).bytes)
+  terminal.add("s".bytes)
+  wait_for(terminal, edit screen, "Saved as poem-")
+  name =
+    io.list_names(".").first_where(each => each.starts_with("poem-")) else panic("it saved nothing")
+  poem = io.read_text("./{name}")
+  if not poem.contains("The host") { panic("it saved {poem}") }
+
   terminal.add("q".bytes)
 
   // Read to the end, since it can't end while the terminal's buffer is full.
