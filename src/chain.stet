@@ -79,5 +79,9 @@ pub fn Chain.points_of(self, seat: Seat) -> Int {
 
 // Poets with the same points share the prize.
 pub fn Chain.leaders(self) -> List<Seat> {
+  claim every seat in Seat.all {
+    result.has(seat) == every other in Seat.all { @points_of(other) <= @points_of(seat) }
+  }
+
   Seat.all.filter(seat => Seat.all.all(other => @points_of(other) <= @points_of(seat)))
 }

@@ -146,10 +146,22 @@ pub fn Game.draft_refusal(self, seat: Seat, place: Size) -> Refusal? {
   if @poet(seat).can_reach(place) { none } else { :out_of_reach }
 }
 
+spec fn Poet.has_room_with(self, released: Card?) -> Bool {
+  if released is some(card) { @hand.size == 5 and @hand.has(card) } else { @hand.size < 5 }
+}
+
 // Takes a card from the stream. A poet with a full hand names a card to let go, which goes under
 // the deck.
 pub fn Game.draft(edit self, seat: Seat, place: Size, released: Card? = none) {
   claim if fails { identical(self, old self) }
+  claim succeeds
+    == ((old self).may_draft(seat)
+      and place < old @stream.size
+      and (old self).poet(seat).spent + place + 1 <= 6
+      and (old self).poet(seat).has_room_with(released))
+
+  claim if succeeds { not (old self).poet(seat).has_answered }
+  claim every other in Seat.all { other == seat or @poet(other) == (old self).poet(other) }
   claim if succeeds {
     every other in Seat.all {
       (old self).poet(other).has_answered
@@ -195,6 +207,10 @@ pub fn Game.recite(edit self, seat: Seat, verse: [Card]) {
   claim if fails { identical(self, old self) }
   claim if succeeds { not (old self).poet(seat).has_answered }
   claim if succeeds {
+    every card in verse { (old self).poet(seat).hand.has(card) }
+  }
+
+  claim if succeeds {
     @chain.verses == old @chain.verses + [Verse { author: seat, cards: verse }]
   }
 
@@ -228,6 +244,10 @@ fn Game.finish_answer(edit self, seat: Seat) {
 
 // Returns what's left of a hand, or none if it doesn't hold all of `cards`.
 fn without(hand: [Card], cards: [Card]) -> List<Card>? {
+  claim if result is not none {
+    every card in cards { hand.has(card) }
+  }
+
   claim if result is some(rest) {
     rest.size <= hand.size and every card in Card.all {
       copies_in(rest, card) + copies_in(cards, card) == copies_in(hand, card)
@@ -237,4 +257,11 @@ fn without(hand: [Card], cards: [Card]) -> List<Card>? {
   var rest = copy hand
   for card in cards { rest.remove(try rest.find(card)) }
   rest
+}
+
+// However the game went, no card appears in the poem twice.
+pub proof fn no_card_is_recited_twice(state: Game) {
+  claim every card in Card.all {
+    state.chain.verses.sum(verse => copies_in(verse.cards, card)) <= 1
+  }
 }
