@@ -13,3 +13,16 @@
 5. Reaching farther upstream always costs more time, and nobody drafts or recites after their cup has gone by.
 6. Rivals play by my rules, can't see the deck, and consider what their pick leaves me.
 7. Saving a poem writes the chain that we made, and never replaces a file.
+
+## Other rules
+- The deck has 85 cards: one for each pair of 14 themes, except for pairs of seasons.
+- The host opens with one of four verses, which scores for nobody. Each poet starts with three cards, and you go first.
+- A hand holds five cards, lies face up, and is kept from one cup to the next.
+- Time is counted afresh for each cup, since everyone waits for it to pass. Breaths that aren't spent are lost.
+- A tie in time goes to the poet who has waited longest. So whoever answers a cup first goes first for the next.
+- You can't reach for a card that costs more breaths than you have. If you spend your last breath, you have to recite or drink in that turn, and you can't drink any sooner.
+- Poets with the same points share the prize.
+- Time passes only by moves, so you can think for as long as you like. Rivals wait while you're on another page.
+- A rival is shown as "eyeing you" when it has given up a better pick in order to leave you less.
+- If a poem's name is taken, it's saved as poem-42-2.txt, and so on. A game in progress isn't saved.
+- q and n have to be pressed twice to discard a poem that isn't saved. Ctrl-C doesn't ask. n deals the next number.
