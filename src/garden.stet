@@ -14,6 +14,12 @@ import ./words
 const cup_picture = `\_/`
 const ripples = "~  ~~   ≈ ~    ~~~  ~   ≈~  "
 
+// Where the parts of a poet's row begin. The longest deed ends at the edge of the screen.
+const score_column = 10
+const lane_column = 14
+const breaths_column = 36
+const deed_column = 47
+
 // The ripples have moved `drift` cells downstream.
 pub fn draw(edit frame: Frame, state: App, drift: Int) {
   // A tall terminal gets a blank row between the parts.
@@ -96,17 +102,23 @@ fn draw_poet(edit frame: Frame, row: Int, state: App, seat: Seat, drift: Int) {
   is_up = state.game.turn() == seat
   name = "{if is_up { "▸" } else { " " }} {seat.title}"
   frame.put(0, row, name, if is_up { paint.gold } else { paint.plain })
-  frame.put(11, row, "{state.game.chain.points_of(seat)}".pad_start(3), paint.strong)
-  draw_water(edit frame, 15, row, breaths_per_cup * steps_per_breath + cup_picture.size, drift)
+  frame.put(score_column, row, "{state.game.chain.points_of(seat)}".pad_start(3), paint.strong)
+  draw_water(
+    edit frame,
+    lane_column,
+    row,
+    breaths_per_cup * steps_per_breath + cup_picture.size,
+    drift,
+  )
   if poet.has_answered {
-    frame.put(37, row, "answered", paint.faint)
+    frame.put(breaths_column, row, "answered", paint.faint)
   } else {
-    frame.put(15 + state.cup_steps[Int(seat)], row, cup_picture, paint.lacquer)
+    frame.put(lane_column + state.cup_steps[Int(seat)], row, cup_picture, paint.lacquer)
     style = if poet.breaths_left() <= 1 { paint.lacquer } else { paint.plain }
-    frame.put(37, row, breaths(poet.breaths_left()), style)
+    frame.put(breaths_column, row, breaths(poet.breaths_left()), style)
   }
 
-  frame.put(48, row, describe(state.deeds[Int(seat)]), paint.faint)
+  frame.put(deed_column, row, describe(state.deeds[Int(seat)]), paint.faint)
 }
 
 fn describe(deed: Deed) -> Text {

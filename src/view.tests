@@ -80,7 +80,7 @@ test "reaching upstream brings the cup closer" {
   for _ in 0..12 { _ = player.let_pass(cup_step) }
   screen = player.screen()
   lane = screen.lines().first_where(line => line.starts_with("▸ You")) else panic("no lane")
-  expect lane.char_list().find('\\') == 24 and lane.contains("3 breaths  took Snow tracks")
+  expect lane.char_list().find('\\') == 23 and lane.contains("3 breaths  took Snow tracks")
   expect screen.count("too far") == 2
   expect player.press("1").contains("You've taken your card for this turn.")
 }
