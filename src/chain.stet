@@ -31,10 +31,20 @@ pub fn Chain.new(take opening: List<Card>) -> Chain {
 }
 
 // The verse that the next one has to link to.
-pub fn Chain.last(self) -> read Verse { @verses[@verses.size - 1] }
+pub fn Chain.last(self) -> read Verse {
+  claim result == @verses.last()
+
+  @verses[@verses.size - 1]
+}
 
 // The cards that the next verse has to leave behind.
 pub fn Chain.before_last(self) -> [Card] {
+  claim if @verses.get(@verses.size - 2) is some(verse) {
+    result == verse.cards
+  } else {
+    result.is_empty()
+  }
+
   if @verses.size > 1 { @verses[@verses.size - 2].cards } else { [] }
 }
 

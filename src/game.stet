@@ -2,6 +2,7 @@
 import random
 import ./cards { Card }
 import ./chain { Chain, Seat, Verse }
+import ./link { is_allowed }
 
 pub const cups = 5
 pub const breaths_per_cup = 6
@@ -57,6 +58,11 @@ pub type Game {
     poet.spent <= breaths_per_cup and poet.hand.size <= hand_limit
   }
   claim if @drafter is some(seat) { not @poets[Int(seat)].has_answered }
+
+  // A move that's refused leaves the game as it was.
+  claim every pub method {
+    if fails { identical(self, old self) }
+  }
 
 spec fn copies_in(cards: [Card], card: Card) -> Int { cards.count(each => each == card) }
 
@@ -153,7 +159,6 @@ spec fn Poet.has_room_with(self, released: Card?) -> Bool {
 // Takes a card from the stream. A poet with a full hand names a card to let go, which goes under
 // the deck.
 pub fn Game.draft(edit self, seat: Seat, place: Size, released: Card? = none) {
-  claim if fails { identical(self, old self) }
   claim succeeds
     == ((old self).may_draft(seat)
       and place < old @stream.size
@@ -194,7 +199,8 @@ pub fn Game.draft(edit self, seat: Seat, place: Size, released: Card? = none) {
 
 // Ends the turn of a poet who has drafted.
 pub fn Game.wait(edit self, seat: Seat) {
-  claim if fails { identical(self, old self) }
+  claim succeeds == (old @drafter == seat and (old self).poet(seat).spent < 6)
+  claim if succeeds { identical(self, Game { ..old self, drafter: none }) }
 
   if @turn() != seat { fail Refusal.not_your_turn }
   if @drafter is none { fail Refusal.must_draft }
@@ -204,7 +210,10 @@ pub fn Game.wait(edit self, seat: Seat) {
 
 // Answers this cup with a verse from the poet's hand.
 pub fn Game.recite(edit self, seat: Seat, verse: [Card]) {
-  claim if fails { identical(self, old self) }
+  claim succeeds
+    == ((old self).turn() == seat
+      and holds_all((old self).poet(seat).hand, verse)
+      and is_allowed(verse, (old @chain).last().cards, (old @chain).before_last()))
   claim if succeeds { not (old self).poet(seat).has_answered }
   claim if succeeds {
     every card in verse { (old self).poet(seat).hand.has(card) }
@@ -223,7 +232,9 @@ pub fn Game.recite(edit self, seat: Seat, verse: [Card]) {
 
 // Answers a cup that has arrived by drinking it, for no points.
 pub fn Game.drink(edit self, seat: Seat) {
-  claim if fails { identical(self, old self) }
+  claim succeeds == ((old self).turn() == seat and (old self).poet(seat).spent == 6)
+  claim if succeeds { not (old self).poet(seat).has_answered }
+  claim @chain == old @chain
 
   if @turn() != seat { fail Refusal.not_your_turn }
   if not @poet(seat).is_out_of_time() { fail Refusal.cup_has_not_arrived }
@@ -242,8 +253,13 @@ fn Game.finish_answer(edit self, seat: Seat) {
   }
 }
 
+spec fn holds_all(hand: [Card], cards: [Card]) -> Bool {
+  every card in cards { copies_in(cards, card) <= copies_in(hand, card) }
+}
+
 // Returns what's left of a hand, or none if it doesn't hold all of `cards`.
 fn without(hand: [Card], cards: [Card]) -> List<Card>? {
+  claim (result is not none) == holds_all(hand, cards)
   claim if result is not none {
     every card in cards { hand.has(card) }
   }
@@ -255,7 +271,16 @@ fn without(hand: [Card], cards: [Card]) -> List<Card>? {
   }
 
   var rest = copy hand
-  for card in cards { rest.remove(try rest.find(card)) }
+  for at, card in cards {
+    invariant every each: Card {
+      copies_in(rest, each) + copies_in(cards[..at], each) == copies_in(hand, each)
+    }
+
+    prove copies_in(cards[..at], card) < copies_in(cards, card)
+    prove rest.has(card) or copies_in(hand, card) < copies_in(cards, card)
+    rest.remove(try rest.find(card))
+  }
+
   rest
 }
 

@@ -120,6 +120,14 @@ test "a cup that has arrived has to be answered, and then the next one floats" {
   expect game.poets.all(poet => poet.spent == 0 and poet.cups_drunk == 1)
 }
 
+test "a poet who has drunk the cup can't answer it again" {
+  var game = Game.new(1)
+  for seat in Seat.all { game.draft_and_wait(seat, 2) }
+  game.draft(:you, 2)
+  game.drink(:you)
+  expect game.drink(:you) fails :not_your_turn
+}
+
 // Makes one legal move, chosen at random.
 fn Game.stumble(edit self, edit rng: random.Rng) {
   seat = @turn() else panic("the game is over")
