@@ -55,7 +55,7 @@ pub type Game {
 }
   claim every card in Card.all { @copies_of(card) == 1 }
   claim every poet in @poets {
-    poet.spent <= breaths_per_cup and poet.hand.size <= hand_limit
+    poet.spent <= breaths_per_cup and poet.hand.size <= hand_limit and poet.moved_at <= @moves
   }
   claim if @drafter is some(seat) { not @poets[Int(seat)].has_answered }
 
@@ -95,6 +95,11 @@ fn move_card(edit from: List<Card>, at: Size, edit to: List<Card>) {
 }
 
 pub fn Game.new(seed: u32) -> Game {
+  claim result.cup == 1 and result.turn() == :you
+  claim every poet in result.poets {
+    poet.spent == 0 and not poet.has_answered and poet.hand.size == 3
+  }
+
   var rng = random.new(seed)
   opening = openings[rng.below(openings.size)]
   var deck = Card.all.filter(card => not opening.has(card))
@@ -128,8 +133,23 @@ pub fn Poet.is_out_of_time(self) -> Bool { @breaths_left() == 0 }
 
 pub fn Game.is_over(self) -> Bool { @poets.all(poet => poet.has_answered) }
 
+// Less time goes first, and then whoever moved longer ago. Poets who have yet to move go in the
+// order that they sit.
+spec fn Game.goes_before(self, seat: Seat, other: Seat) -> Bool {
+  (one, two) = (@poets[Int(seat)], @poets[Int(other)])
+  if one.spent != two.spent { return one.spent < two.spent }
+  if one.moved_at != two.moved_at { one.moved_at < two.moved_at } else { Int(seat) < Int(other) }
+}
+
+spec fn Game.is_first_in_line(self, seat: Seat) -> Bool {
+  not @poets[Int(seat)].has_answered and every other in Seat.all {
+    other == seat or @poets[Int(other)].has_answered or @goes_before(seat, other)
+  }
+}
+
 pub fn Game.next_to_draft(self) -> Seat? {
   claim (result is none) == @is_over()
+  claim every seat: Seat { (result == seat) == @is_first_in_line(seat) }
   claim if result is some(seat) {
     not @poet(seat).has_answered and every other in Seat.all {
       @poet(other).has_answered or @poet(seat).spent <= @poet(other).spent
@@ -140,10 +160,20 @@ pub fn Game.next_to_draft(self) -> Seat? {
   composing.min_by(seat => (@poet(seat).spent, @poet(seat).moved_at))
 }
 
-pub fn Game.turn(self) -> Seat? { @drafter else @next_to_draft() }
+pub fn Game.turn(self) -> Seat? {
+  claim every seat: Seat {
+    (result == seat) == (@drafter == seat or (@drafter is none and @is_first_in_line(seat)))
+  }
+
+  @drafter else @next_to_draft()
+}
 
 // A poet who has just drafted may go straight on, if they've still spent the least time.
-pub fn Game.may_draft(self, seat: Seat) -> Bool { @turn() == seat and @next_to_draft() == seat }
+pub fn Game.may_draft(self, seat: Seat) -> Bool {
+  claim result == (@is_first_in_line(seat) and (@drafter is none or @drafter == seat))
+
+  @turn() == seat and @next_to_draft() == seat
+}
 
 // Returns why this poet can't take the card at `place`, whatever is in their hand.
 pub fn Game.draft_refusal(self, seat: Seat, place: Size) -> Refusal? {
@@ -154,6 +184,16 @@ pub fn Game.draft_refusal(self, seat: Seat, place: Size) -> Refusal? {
 
 spec fn Poet.has_room_with(self, released: Card?) -> Bool {
   if released is some(card) { @hand.size == 5 and @hand.has(card) } else { @hand.size < 5 }
+}
+
+// This poet now loses every tie in time, and the others are in the order that they were.
+spec fn goes_to_the_back(seat: Seat, was: Game, now: Game) -> Bool {
+  every other in Seat.all {
+    if other != seat {
+      now.poets[Int(other)].moved_at == was.poets[Int(other)].moved_at
+        and now.poets[Int(other)].moved_at < now.poets[Int(seat)].moved_at
+    }
+  }
 }
 
 // Takes a card from the stream. A poet with a full hand names a card to let go, which goes under
@@ -178,6 +218,9 @@ pub fn Game.draft(edit self, seat: Seat, place: Size, released: Card? = none) {
     @poet(seat).spent == (old self).poet(seat).spent + place + 1
       and @poet(seat).hand.has((old @stream)[place])
   }
+
+  claim if succeeds { goes_to_the_back(seat, old self, self) and @drafter == seat }
+  claim @chain == old @chain and @cup == old @cup
 
   if @draft_refusal(seat, place) is some(refusal) { fail refusal }
   edit poet = @poets[Int(seat)]
@@ -208,6 +251,23 @@ pub fn Game.wait(edit self, seat: Seat) {
   @drafter = none
 }
 
+// What an answer does to time and turns. The last answer to a cup floats the next one, and any
+// other leaves everyone's time alone.
+spec fn is_answer_by(seat: Seat, was: Game, now: Game) -> Bool {
+  is_last = every other in Seat.all { other == seat or was.poets[Int(other)].has_answered }
+  goes_to_the_back(seat, was, now)
+    and now.drafter is none
+    and if is_last and was.cup < 5 {
+      now.cup == was.cup + 1
+        and every poet in now.poets { poet.spent == 0 and not poet.has_answered }
+    } else {
+      now.cup == was.cup and every at, poet in now.poets {
+        poet.spent == was.poets[at].spent
+          and poet.has_answered == (at == Int(seat) or was.poets[at].has_answered)
+      }
+    }
+}
+
 // Answers this cup with a verse from the poet's hand.
 pub fn Game.recite(edit self, seat: Seat, verse: [Card]) {
   claim succeeds
@@ -223,6 +283,8 @@ pub fn Game.recite(edit self, seat: Seat, verse: [Card]) {
     @chain.verses == old @chain.verses + [Verse { author: seat, cards: verse }]
   }
 
+  claim if succeeds { is_answer_by(seat, old self, self) }
+
   if @turn() != seat { fail Refusal.not_your_turn }
   rest = without(@poet(seat).hand, verse) else fail Refusal.no_such_card
   @chain.add(seat, verse)
@@ -234,6 +296,7 @@ pub fn Game.recite(edit self, seat: Seat, verse: [Card]) {
 pub fn Game.drink(edit self, seat: Seat) {
   claim succeeds == ((old self).turn() == seat and (old self).poet(seat).spent == 6)
   claim if succeeds { not (old self).poet(seat).has_answered }
+  claim if succeeds { is_answer_by(seat, old self, self) }
   claim @chain == old @chain
 
   if @turn() != seat { fail Refusal.not_your_turn }

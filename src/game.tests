@@ -160,3 +160,18 @@ test "any game ends, with five answers from each poet and the stream still full"
   recited = game.chain.verses.flat_map(verse => verse.cards)
   expect Set.of(recited).size == recited.size
 }
+
+test "poets begin each cup in the order that they answered the last" (seed: u32) {
+  var game = Game.new(seed), rng = random.new(seed), expected = copy Seat.all[..]
+  for cup in 1..=5 {
+    var began = List<Seat>(), answered = List<Seat>()
+    while game.cup == cup and game.turn() is some(seat) {
+      began.push_unique(seat)
+      game.stumble(edit rng)
+      if game.poet(seat).has_answered or game.cup > cup { answered.push(seat) }
+    }
+
+    expect began == expected
+    expected = answered
+  }
+}
