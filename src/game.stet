@@ -59,10 +59,35 @@ pub type Game {
   }
   claim if @drafter is some(seat) { not @poets[Int(seat)].has_answered }
 
+  // Each poet has answered every cup that has passed, and the game only ends on the fifth.
+  claim 1 <= @cup <= 5 and (@cup == 5 or any poet in @poets { not poet.has_answered })
+  claim every seat in Seat.all {
+    verses_by(seat, @chain.verses) + @poets[Int(seat)].cups_drunk
+      == @cup - 1 + Int(@poets[Int(seat)].has_answered)
+  }
+
+  // Each move is an answer or costs a breath, so a cup has at most seven from each poet.
+  claim @moves <= @poets.sum(poet => 7 * (@cup - 1) + poet.spent + Int(poet.has_answered))
+
+  // A poet who spends their last breath answers in that same turn.
+  claim every seat in Seat.all {
+    @poets[Int(seat)].spent < 6 or @poets[Int(seat)].has_answered or @drafter == seat
+  }
+
+  // The stream is always full. That's because an answer uses at most three of the 77 cards that
+  // began in the deck and the hands, so the deck outlasts the last draft.
+  claim @stream.size == 5
+  claim @deck.size + @poets.sum(poet => poet.hand.size + 3 * (@cup - 1 + Int(poet.has_answered)))
+    >= 77
+
   // A move that's refused leaves the game as it was.
   claim every pub method {
     if fails { identical(self, old self) }
   }
+
+spec fn verses_by(seat: Seat, verses: [Verse]) -> Int {
+  verses.count(verse => verse.author == seat)
+}
 
 spec fn copies_in(cards: [Card], card: Card) -> Int { cards.count(each => each == card) }
 
@@ -94,6 +119,20 @@ fn move_card(edit from: List<Card>, at: Size, edit to: List<Card>) {
   to.push(from.remove(at))
 }
 
+fn leave_out(opening: [Card; 3], cards: [Card]) -> List<Card> {
+  claim result.size
+      + copies_in(cards, opening[0])
+      + copies_in(cards, opening[1])
+      + copies_in(cards, opening[2])
+    >= cards.size
+
+  claim every card: Card {
+    copies_in(result, card) == if opening.has(card) { 0 } else { copies_in(cards, card) }
+  }
+
+  cards.filter(card => not opening.has(card))
+}
+
 pub fn Game.new(seed: u32) -> Game {
   claim result.cup == 1 and result.turn() == :you
   claim every poet in result.poets {
@@ -102,8 +141,9 @@ pub fn Game.new(seed: u32) -> Game {
 
   var rng = random.new(seed)
   opening = openings[rng.below(openings.size)]
-  var deck = Card.all.filter(card => not opening.has(card))
-  prove every card in Card.all { copies_in(Card.all, card) == 1 }
+  var deck = leave_out(opening, Card.all)
+  prove every card: Card { copies_in(Card.all, card) == 1 }
+  prove deck.size >= 82
   prove every card in Card.all { copies_in(opening, card) == Int(opening.has(card)) }
   prove every card in Card.all { copies_in(deck, card) == Int(not opening.has(card)) }
   rng.shuffle(edit deck)
@@ -196,6 +236,11 @@ spec fn goes_to_the_back(seat: Seat, was: Game, now: Game) -> Bool {
   }
 }
 
+proof fn deck_lasts(state: Game, seat: Seat) {
+  require not state.poets[Int(seat)].has_answered
+  claim state.deck.size + state.poets[Int(seat)].hand.size >= 5
+}
+
 // Takes a card from the stream. A poet with a full hand names a card to let go, which goes under
 // the deck.
 pub fn Game.draft(edit self, seat: Seat, place: Size, released: Card? = none) {
@@ -223,6 +268,7 @@ pub fn Game.draft(edit self, seat: Seat, place: Size, released: Card? = none) {
   claim @chain == old @chain and @cup == old @cup
 
   if @draft_refusal(seat, place) is some(refusal) { fail refusal }
+  proof deck_lasts(self, seat)
   edit poet = @poets[Int(seat)]
   if released is some(card) {
     if poet.hand.size < hand_limit { fail Refusal.hand_not_full }
@@ -289,7 +335,8 @@ pub fn Game.recite(edit self, seat: Seat, verse: [Card]) {
   rest = without(@poet(seat).hand, verse) else fail Refusal.no_such_card
   @chain.add(seat, verse)
   @poets[Int(seat)].hand = rest
-  @finish_answer(seat)
+  @drafter = none
+  finish_answer(edit @poets, edit @cup, edit @moves, seat)
 }
 
 // Answers a cup that has arrived by drinking it, for no points.
@@ -302,17 +349,18 @@ pub fn Game.drink(edit self, seat: Seat) {
   if @turn() != seat { fail Refusal.not_your_turn }
   if not @poet(seat).is_out_of_time() { fail Refusal.cup_has_not_arrived }
   @poets[Int(seat)].cups_drunk += 1
-  @finish_answer(seat)
+  @drafter = none
+  finish_answer(edit @poets, edit @cup, edit @moves, seat)
 }
 
-fn Game.finish_answer(edit self, seat: Seat) {
-  @drafter = none
-  @moves += 1
-  @poets[Int(seat)].moved_at = @moves
-  @poets[Int(seat)].has_answered = true
-  if @cup < cups and @poets.all(poet => poet.has_answered) {
-    @cup += 1
-    for edit poet in @poets { (poet.spent, poet.has_answered) = (0, false) }
+// This takes fields, since the game doesn't meet its claims partway through an answer.
+fn finish_answer(edit poets: [Poet; 4], edit cup: Size, edit moves: Size, seat: Seat) {
+  moves += 1
+  poets[Int(seat)].moved_at = moves
+  poets[Int(seat)].has_answered = true
+  if cup < cups and poets.all(poet => poet.has_answered) {
+    cup += 1
+    for edit poet in poets { (poet.spent, poet.has_answered) = (0, false) }
   }
 }
 
@@ -328,7 +376,7 @@ fn without(hand: [Card], cards: [Card]) -> List<Card>? {
   }
 
   claim if result is some(rest) {
-    rest.size <= hand.size and every card in Card.all {
+    rest.size == hand.size - cards.size and every card in Card.all {
       copies_in(rest, card) + copies_in(cards, card) == copies_in(hand, card)
     }
   }
@@ -352,4 +400,22 @@ pub proof fn no_card_is_recited_twice(state: Game) {
   claim every card in Card.all {
     state.chain.verses.sum(verse => copies_in(verse.cards, card)) <= 1
   }
+}
+
+// A game ends just when each poet has answered five cups.
+pub proof fn ends_after_five_answers_each(state: Game) {
+  claim state.is_over() == every seat in Seat.all {
+    verses_by(seat, state.chain.verses) + state.poets[Int(seat)].cups_drunk == 5
+  }
+}
+
+// Until the end it's somebody's turn, and they can drink, wait or take the nearest card. Waits
+// aren't counted as moves, but there's at most one for each draft.
+pub proof fn never_sticks_or_drags_on(state: Game) {
+  claim state.is_over()
+    or state.turn() is some(seat)
+      and (state.poet(seat).spent == 6
+        or state.drafter == seat
+        or state.draft_refusal(seat, 0) is none)
+  claim state.moves <= 140
 }
