@@ -76,8 +76,12 @@ spec fn points_at(verses: [Verse], at: Int, seat: Seat) -> Int {
   }
 }
 
+spec fn total_of(verses: [Verse], seat: Seat) -> Int {
+  range_list(1, verses.size).sum(at => points_at(verses, at, seat))
+}
+
 pub fn Chain.points_of(self, seat: Seat) -> Int {
-  claim result == range_list(1, @verses.size).sum(at => points_at(@verses, at, seat))
+  claim result == total_of(@verses, seat)
 
   var points = 0
   for at in 1..@verses.size {
@@ -90,7 +94,8 @@ pub fn Chain.points_of(self, seat: Seat) -> Int {
 // Poets with the same points share the prize.
 pub fn Chain.leaders(self) -> List<Seat> {
   claim every seat in Seat.all {
-    result.has(seat) == every other in Seat.all { @points_of(other) <= @points_of(seat) }
+    result.has(seat)
+      == every other in Seat.all { total_of(@verses, other) <= total_of(@verses, seat) }
   }
 
   Seat.all.filter(seat => Seat.all.all(other => @points_of(other) <= @points_of(seat)))

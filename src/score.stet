@@ -31,6 +31,18 @@ spec fn flows_at(verse: [Card], last: [Card], at: Int) -> Bool {
   }
 }
 
+// The theme that an image shares with the one just before it, if there is one.
+spec fn flow_theme_at(verse: [Card], last: [Card], at: Int) -> Theme? {
+  card = try verse.get(at)
+  previous = try if at == 0 { last.last() } else { verse.get(at - 1) }
+  if carries([previous], card.first) { return card.first }
+  if carries([previous], card.second) { card.second } else { none }
+}
+
+spec fn flow_themes(verse: [Card], last: [Card]) -> [Theme] {
+  range_list(0, verse.size).filter_map(at => flow_theme_at(verse, last, at))
+}
+
 pub spec fn points_by_the_rules(verse: [Card], last: [Card]) -> Int {
   3 * Theme.all.count(theme => carries(verse, theme) and carries(last, theme))
     + 2 * range_list(0, verse.size).count(at => flows_at(verse, last, at))
@@ -48,9 +60,12 @@ fn common_theme(one: Card, other: Card) -> Theme? {
 
 fn flows_of(verse: [Card], last: [Card]) -> List<Theme> {
   claim result.size == range_list(0, verse.size).count(at => flows_at(verse, last, at))
+  claim result == flow_themes(verse, last)
 
   var flows = List<Theme>()
   for at, card in verse {
+    invariant flows == range_list(0, at).filter_map(each => flow_theme_at(verse, last, each))
+
     previous: Card? = if at == 0 { last.last() } else { verse[at - 1] }
     if previous is some(image) and common_theme(card, image) is some(theme) { flows.push(theme) }
   }
@@ -60,6 +75,7 @@ fn flows_of(verse: [Card], last: [Card]) -> List<Theme> {
 
 pub fn reason_for(verse: [Card], last: [Card]) -> Reason {
   claim result.points() == points_by_the_rules(verse, last)
+  claim result.flows == flow_themes(verse, last)
   claim every theme in Theme.all {
     result.links.has(theme) == (carries(verse, theme) and carries(last, theme))
       and result.fresh.has(theme) == (carries(verse, theme) and not carries(last, theme))
