@@ -44,6 +44,7 @@ spec fn flow_themes(verse: [Card], last: [Card]) -> [Theme] {
 }
 
 pub spec fn points_by_the_rules(verse: [Card], last: [Card]) -> Int {
+  opaque
   3 * Theme.all.count(theme => carries(verse, theme) and carries(last, theme))
     + 2 * range_list(0, verse.size).count(at => flows_at(verse, last, at))
     + Theme.all.count(theme => carries(verse, theme) and not carries(last, theme))
