@@ -62,8 +62,7 @@ pub type Game {
   // Each poet has answered every cup that has passed, and the game only ends on the fifth.
   claim 1 <= @cup <= 5 and (@cup == 5 or any poet in @poets { not poet.has_answered })
   claim every seat in Seat.all {
-    verses_by(seat, @chain.verses) + @poets[Int(seat)].cups_drunk
-      == @cup - 1 + Int(@poets[Int(seat)].has_answered)
+    @answers_of(seat) == @cup - 1 + Int(@poets[Int(seat)].has_answered)
   }
 
   // Each move is an answer or costs a breath, so a cup has at most seven from each poet.
@@ -85,8 +84,9 @@ pub type Game {
     if fails { identical(self, old self) }
   }
 
-spec fn verses_by(seat: Seat, verses: [Verse]) -> Int {
-  verses.count(verse => verse.author == seat)
+// The cups that a poet has answered so far, with a verse or by drinking.
+pub spec fn Game.answers_of(self, seat: Seat) -> Int {
+  @chain.verses.count(verse => verse.author == seat) + @poets[Int(seat)].cups_drunk
 }
 
 spec fn copies_in(cards: [Card], card: Card) -> Int { cards.count(each => each == card) }
@@ -404,9 +404,7 @@ pub proof fn no_card_is_recited_twice(state: Game) {
 
 // A game ends just when each poet has answered five cups.
 pub proof fn ends_after_five_answers_each(state: Game) {
-  claim state.is_over() == every seat in Seat.all {
-    verses_by(seat, state.chain.verses) + state.poets[Int(seat)].cups_drunk == 5
-  }
+  claim state.is_over() == every seat in Seat.all { state.answers_of(seat) == 5 }
 }
 
 // Until the end it's somebody's turn, and they can drink, wait or take the nearest card. Waits

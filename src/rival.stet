@@ -43,6 +43,19 @@ pub data Plan { pick: Pick?, ending: Ending, is_aimed_at_you: Bool = false }
 data Candidate { plan: Plan, gain: F64, leaves_you: Int }
 
 fn sight_of(state: Game, seat: Seat) -> Sight {
+  claim result.stream == state.stream and result.hand == state.poet(seat).hand
+  claim result.breaths == 6 - state.poet(seat).spent
+  claim result.last == state.chain.last().cards and result.before == state.chain.before_last()
+
+  // Rivals mind the player until the player's fifth answer, and look ahead to the next cup.
+  claim if state.answers_of(:you) < 5 {
+    result.your_hand == state.poet(:you).hand
+      and result.your_breaths
+        == if state.answers_of(:you) == state.cup { 6 } else { 6 - state.poet(:you).spent }
+  } else {
+    result.your_hand.is_empty() and result.your_breaths == 0
+  }
+
   you = state.poet(:you)
   is_finished = you.has_answered and state.cup == cups
   Sight {
@@ -62,9 +75,20 @@ fn sight_of(state: Game, seat: Seat) -> Sight {
   }
 }
 
+fn plan_for(state: Game, seat: Seat) -> Plan { choose(sight_of(state, seat), temper_of(seat)) }
+
+// Two games that look the same get the same plan, whatever order their decks are in.
+pub proof fn rivals_cannot_see_the_deck(one: Game, other: Game, seat: Seat) {
+  require one.stream == other.stream, one.poets == other.poets
+  require one.chain == other.chain, one.cup == other.cup
+  claim if plan_for(one, seat) returns plan and plan_for(other, seat) returns same { plan == same }
+}
+
 // Plays a whole turn for `seat`, and returns what was done.
 pub fn take_turn(edit state: Game, seat: Seat) -> Plan {
-  plan = choose(sight_of(state, seat), temper_of(seat))
+  claim if plan_for(old state, seat) returns planned { result == planned }
+
+  plan = plan_for(state, seat)
   carry_out(edit state, seat, plan) catch e { panic("a rival broke the rules: {e}") }
   plan
 }

@@ -1,3 +1,5 @@
+import random
+
 // Travel and Love are open, and Spring, Night and Water have to be left behind.
 fn sight_with(stream: List<Card>, your_hand: List<Card>) -> Sight {
   Sight {
@@ -82,4 +84,32 @@ fn left_after(before: Game, temper: Temper) -> Int {
   carry_out(edit state, :shonagon, choose(sight_of(state, :shonagon), temper))
   sight = sight_of(state, :shonagon)
   your_best(sight, sight.last, sight.before)
+}
+
+// The most that you could score next, worked out from the game and not from a rival's sight of it.
+// It only counts the cards of the stream that are `known`.
+fn really_left(state: Game, known: [Card]) -> Int {
+  (you, poem) = (state.poet(:you), state.chain)
+  if poem.verses.count(verse => verse.author == :you) + you.cups_drunk == 5 { return 0 }
+  breaths = if you.has_answered { 6 } else { 6 - you.spent }
+  within_reach = state.stream.first_items(breaths).filter(card => known.has(card))
+  hands = within_reach.map(card => you.hand + [card]) + [you.hand]
+  verses = hands.filter_map(hand => arrange.best(hand, poem.last().cards, poem.before_last()))
+  verses.map(verse => verse.points).max() else 0
+}
+
+// The poets follow plans at random, which reaches positions that good play never would.
+test "each plan that a rival weighs is legal, and leaves you just what it thinks" (seed: u32) {
+  var state = Game.new(seed), rng = random.new(seed)
+  while state.turn() is some(seat) {
+    all = candidates(sight_of(state, seat), temper_of(seat))
+    for place in 0..5 {
+      is_weighed = all.any(each => each.plan.pick?.place == place)
+      expect is_weighed == (state.draft_refusal(seat, place) is none)
+    }
+
+    (tried, known) = (all[rng.below(all.size)], copy state.stream)
+    carry_out(edit state, seat, tried.plan)
+    if seat != :you { expect tried.leaves_you == really_left(state, known) }
+  }
 }
