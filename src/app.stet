@@ -37,6 +37,8 @@ pub type App {
   // The key that will discard this game if it's pressed again straight away.
   pub warned_of: Char? = none,
 }
+  // A rival plays a whole turn at once, so only the player is ever partway through one.
+  claim @game.drafter is none or @game.drafter == :you
 
 pub fn App.new(seed: u32) -> App { App { seed, game: Game.new(seed) } }
 

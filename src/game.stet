@@ -110,7 +110,7 @@ fn deal(edit deck: List<Card>, count: Size) -> List<Card> {
 
 fn move_card(edit from: List<Card>, at: Size, edit to: List<Card>) {
   require at < from.size
-  claim from.size == old from.size - 1 and to == old to + [(old from)[at]]
+  claim from == (old from).without(at) and to == old to + [(old from)[at]]
   claim every card in Card.all {
     copies_in(from, card) + copies_in(to, card)
       == copies_in(old from, card) + copies_in(old to, card)
@@ -134,7 +134,7 @@ fn leave_out(opening: [Card; 3], cards: [Card]) -> List<Card> {
 }
 
 pub fn Game.new(seed: u32) -> Game {
-  claim result.cup == 1 and result.turn() == :you
+  claim result.cup == 1 and result.turn() == :you and result.drafter is none
   claim every poet in result.poets {
     poet.spent == 0 and not poet.has_answered and poet.hand.size == 3
   }
@@ -266,9 +266,11 @@ pub fn Game.draft(edit self, seat: Seat, place: Size, released: Card? = none) {
 
   claim if succeeds { goes_to_the_back(seat, old self, self) and @drafter == seat }
   claim @chain == old @chain and @cup == old @cup
+  claim every card in (old self).poet(seat).hand { card == released or @poet(seat).hand.has(card) }
 
   if @draft_refusal(seat, place) is some(refusal) { fail refusal }
   proof deck_lasts(self, seat)
+  prove @moves <= 140
   edit poet = @poets[Int(seat)]
   if released is some(card) {
     if poet.hand.size < hand_limit { fail Refusal.hand_not_full }
@@ -364,7 +366,7 @@ fn finish_answer(edit poets: [Poet; 4], edit cup: Size, edit moves: Size, seat: 
   }
 }
 
-spec fn holds_all(hand: [Card], cards: [Card]) -> Bool {
+pub spec fn holds_all(hand: [Card], cards: [Card]) -> Bool {
   every card in cards { copies_in(cards, card) <= copies_in(hand, card) }
 }
 
@@ -400,6 +402,27 @@ pub proof fn no_card_is_recited_twice(state: Game) {
   claim every card in Card.all {
     state.chain.verses.sum(verse => copies_in(verse.cards, card)) <= 1
   }
+}
+
+pub spec fn has_no_repeats(cards: [Card]) -> Bool {
+  every i in 0..cards.size {
+    every j in 0..i { cards[i] != cards[j] }
+  }
+}
+
+proof fn single_copies_differ(cards: [Card]) {
+  require every card: Card { copies_in(cards, card) <= 1 }
+  claim has_no_repeats(cards)
+
+  if cards.size > 0 { single_copies_differ(cards[..cards.size - 1]) }
+}
+
+pub proof fn no_card_is_held_twice(state: Game, seat: Seat) {
+  claim has_no_repeats(state.poet(seat).hand)
+
+  prove every card: Card { Card.all.has(card) }
+
+  single_copies_differ(state.poet(seat).hand)
 }
 
 // A game ends just when each poet has answered five cups.

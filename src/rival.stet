@@ -1,9 +1,10 @@
 // How the computer poets choose. A rival tries each pick and each way to end the turn, and weighs
 // what it gains against the best verse that it leaves the player.
-import ./arrange
+import ./arrange { is_drawn_from }
 import ./cards { Card }
 import ./chain { Seat }
-import ./game { Game, breaths_per_cup, cost_of, cups, hand_limit }
+import ./game { Game, breaths_per_cup, cost_of, cups, hand_limit, has_no_repeats, holds_all }
+import ./link { is_allowed }
 
 // `patience` is how many points a rival thinks that waiting adds, and `spite` is how much each of
 // the player's points hurts them.
@@ -34,6 +35,10 @@ data Sight {
   your_breaths: Int,
 }
 
+spec fn Sight.is_possible(self) -> Bool {
+  has_no_repeats(@hand) and @hand.size <= 5 and 0 <= @breaths <= 6
+}
+
 pub data Pick { place: Size, card: Card, released: Card? }
 pub type Ending = recite(List<Card>) | wait | drink
 
@@ -44,6 +49,7 @@ data Candidate { plan: Plan, gain: F64, leaves_you: Int }
 
 fn sight_of(state: Game, seat: Seat) -> Sight {
   claim result.stream == state.stream and result.hand == state.poet(seat).hand
+  claim result.is_possible() by { game.no_card_is_held_twice(state, seat) }
   claim result.breaths == 6 - state.poet(seat).spent
   claim result.last == state.chain.last().cards and result.before == state.chain.before_last()
 
@@ -86,15 +92,56 @@ pub proof fn rivals_cannot_see_the_deck(one: Game, other: Game, seat: Seat) {
 
 // Plays a whole turn for `seat`, and returns what was done.
 pub fn take_turn(edit state: Game, seat: Seat) -> Plan {
+  proved require state.turn() == seat and state.drafter is none
+  claim never panics
+  claim state.drafter is none
   claim if plan_for(old state, seat) returns planned { result == planned }
 
   plan = plan_for(state, seat)
+  prove sight_of(state, seat).allows(plan)
   carry_out(edit state, seat, plan) catch e { panic("a rival broke the rules: {e}") }
   plan
 }
 
+spec fn Sight.allows_pick(self, pick: Pick) -> Bool {
+  @stream.get(pick.place) == pick.card
+    and pick.place < @breaths
+    and if pick.released is some(card) {
+      @hand.size >= 5 and @hand.has(card)
+    } else {
+      @hand.size < 5
+    }
+}
+
+spec fn Sight.holds_after(self, pick: Pick?, card: Card) -> Bool {
+  if pick is some(made) {
+    card == made.card or (@hand.has(card) and card != made.released)
+  } else {
+    @hand.has(card)
+  }
+}
+
+spec fn Sight.allows(self, plan: Plan) -> Bool {
+  (if plan.pick is some(pick) { @allows_pick(pick) } else { true }) and match plan.ending {
+    :recite(verse) => is_allowed(verse, @last, @before)
+      and is_drawn_from(verse, verse)
+      and every card in verse { @holds_after(plan.pick, card) }
+    :wait => plan.pick is some(pick) and pick.place + 1 < @breaths
+    :drink => plan.pick is some(pick) and pick.place + 1 == @breaths
+  }
+}
+
+proof fn drawn_cards_are_held(verse: [Card], hand: [Card]) {
+  claim if is_drawn_from(verse, hand) { holds_all(hand, verse) }
+}
+
 fn carry_out(edit state: Game, seat: Seat, plan: Plan) {
+  proved require state.turn() == seat and state.drafter is none
+  proved require sight_of(state, seat).allows(plan)
+  claim succeeds and state.drafter is none
+
   if plan.pick is some(pick) { state.draft(seat, pick.place, pick.released) }
+  proof if plan.ending is :recite(verse) { drawn_cards_are_held(verse, state.poet(seat).hand) }
   match plan.ending {
     :recite(verse) => state.recite(seat, verse)
     :wait => state.wait(seat)
@@ -103,6 +150,9 @@ fn carry_out(edit state: Game, seat: Seat, plan: Plan) {
 }
 
 fn choose(sight: Sight, temper: Temper) -> Plan {
+  proved require sight.is_possible()
+  claim sight.allows(result)
+
   all = candidates(sight, temper)
   chosen = all.max_by(each => each.gain - temper.spite * F64(each.leaves_you))
     else panic("a poet whose turn it is can always draft")
@@ -114,6 +164,10 @@ fn choose(sight: Sight, temper: Temper) -> Plan {
 }
 
 fn candidates(sight: Sight, temper: Temper) -> List<Candidate> {
+  proved require sight.is_possible()
+  claim every each in result { sight.allows(each.plan) }
+  claim if sight.breaths > 0 and sight.stream.size > 0 { result.size > 0 }
+
   var found = List<Candidate>()
   if recital(sight, none) is some(at_once) { found.push(at_once) }
   for place, card in sight.stream {
@@ -138,6 +192,14 @@ fn candidates(sight: Sight, temper: Temper) -> List<Candidate> {
 }
 
 fn recital(sight: Sight, pick: Pick?) -> Candidate? {
+  proved require sight.hand.size <= hand_limit + 1
+  claim if result is some(found) {
+    found.plan.pick == pick
+      and found.plan.ending is :recite(cards)
+      and is_drawn_from(cards, sight.hand)
+      and is_allowed(cards, sight.last, sight.before)
+  }
+
   verse = try arrange.best(sight.hand, sight.last, sight.before)
   kept = sight.hand.filter(card => not verse.cards.has(card))
   Candidate {
@@ -149,6 +211,8 @@ fn recital(sight: Sight, pick: Pick?) -> Candidate? {
 
 // The card that floats in at the far end is unknown, so it's left out.
 fn Sight.after(self, pick: Pick) -> Sight {
+  require pick.place < @breaths
+
   Sight {
     ..self,
     stream: @stream.filter(card => card != pick.card),
@@ -176,17 +240,32 @@ fn points_from(hand: [Card], last: [Card], before: [Card]) -> Int {
 // Returns the card to let go for `drafted`, if the hand is full: the one that has least in common
 // with the others, and isn't needed for the best verse.
 fn spare_card(sight: Sight, drafted: Card) -> Card? {
+  proved require sight.is_possible()
+  claim if result is some(card) {
+    sight.hand.size >= 5 and sight.hand.has(card)
+  } else {
+    sight.hand.size < 5
+  }
+
   if sight.hand.size < hand_limit { return none }
   all = sight.hand + [drafted]
   verse = arrange.best(all, sight.last, sight.before)
   spares = sight.hand.filter(card => not (verse is some(needed) and needed.cards.has(card)))
+  prove spares.has(sight.hand[0])
+    or spares.has(sight.hand[1])
+    or spares.has(sight.hand[2])
+    or spares.has(sight.hand[3])
   spares.min_by(card => partners(card, all))
 }
 
 fn partners(card: Card, hand: [Card]) -> Int {
+  claim 0 <= result <= hand.size
+
   hand.count(other => other != card and (other.has(card.first) or other.has(card.second)))
 }
 
 fn worth_of_keeping(hand: [Card]) -> F64 {
+  proved require hand.size <= hand_limit + 1
+
   worth_of_a_pair * F64(hand.sum(card => partners(card, hand)) / 2)
 }
