@@ -14,6 +14,9 @@ import ./words
 const cup_picture = `\_/`
 const ripples = "~  ~~   ≈ ~    ~~~  ~   ≈~  "
 
+// Where the last verse begins. The longest line just fits on each side of it.
+const link_column = 40
+
 // Where the parts of a poet's row begin. The longest deed ends at the edge of the screen.
 const score_column = 10
 const lane_column = 14
@@ -45,8 +48,8 @@ fn draw_chain(edit frame: Frame, row: Int, poem: Chain) {
     paint.put_right(edit frame, row + 5, paint.reason_text(poem.reason_at(count - 1)), paint.faint)
   }
 
-  draw_verse(edit frame, 41, row, run("Link to", paint.open), poem.last())
-  frame.put(41, row + 4, open_themes(poem), paint.open)
+  draw_verse(edit frame, link_column, row, run("Link to", paint.open), poem.last())
+  frame.put(link_column, row + 4, open_themes(poem), paint.open)
 }
 
 fn draw_verse(edit frame: Frame, column: Int, row: Int, heading: Run, verse: Verse) {

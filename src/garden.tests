@@ -1,4 +1,5 @@
 import ./cards { Card }
+import ./samples { cells, on_cards, positions, rows_of }
 
 test describe {
   Deed {}                                    => ""
@@ -16,4 +17,107 @@ test "whatever a poet did, with whichever card, it fits on their row" {
   for took in Card.all {
     expect deed_column + describe(Deed { took, outcome, is_aimed_at_you }).size <= 80
   }
+}
+
+fn themes_of(verse: [Card]) -> List<Theme> {
+  Theme.all.filter(theme => verse.any(card => card.has(theme)))
+}
+
+fn expect_verse(rows: [Text], from: Size, heading: Str, verse: Verse) {
+  shown = rows[1..5].map(row => cells(row, from, from + 40)).filter(line => not line.is_empty())
+  expect shown[0] == "{heading} · {verse.signature()}"
+  expect shown[1..] == words.lines_of(verse.cards)
+}
+
+fn expect_chain(rows: [Text], poem: Chain) {
+  count = poem.verses.size
+  last = poem.verses[count - 1]
+  var stale = List<Theme>()
+  if count == 1 {
+    expect cells(rows[1], 0, 40) == "Nothing to leave behind yet"
+  } else {
+    stale = themes_of(poem.verses[count - 2].cards)
+    expect_verse(rows, 0, "Leave behind", poem.verses[count - 2])
+    expect rows[6].trim() == paint.reason_text(poem.reason_at(count - 1))
+  }
+
+  expect cells(rows[5], 0, 40) == stale.map(theme => theme.title()).join(" ")
+  expect_verse(rows, 40, "Link to", last)
+  final_image = last.cards[last.cards.size - 1]
+  open = themes_of(last.cards).filter(theme => not stale.has(theme))
+  marked = open.map(theme => theme.title() + if final_image.has(theme) { "~" } else { "" })
+  expect cells(rows[5], 40, 80) == marked.join(" ")
+}
+
+fn expect_poet(row: Str, state: App, seat: Seat) {
+  poet = state.game.poet(seat)
+  marker = if state.game.turn() == seat { "▸ " } else { "" }
+  expect cells(row, 0, 11) == "{marker}{seat.title}"
+  expect cells(row, 11, 14).to_int() == state.game.chain.points_of(seat)
+  expect cells(row, 47, 80) == describe(state.deeds[Int(seat)])
+  if poet.has_answered {
+    expect cells(row, 35, 47) == "answered" and not row.contains(`\_/`)
+  } else {
+    left = 6 - poet.spent
+    expect cells(row, 35, 47) == left.with_noun("breath", "breaths")
+    expect cells(row, 14 + 3 * left, 17 + 3 * left) == `\_/`
+  }
+}
+
+fn expect_stream(rows: [Text], state: App) {
+  you = state.game.poet(:you)
+  expect on_cards(rows[9]) == state.game.stream.map(card => card.title())
+  for place, note in on_cards(rows[11]) {
+    is_too_far = not you.has_answered and you.spent + place >= 6
+    expect on_cards(rows[8])[place].starts_with("{place + 1}") == not is_too_far
+    expect note
+      == if state.reaching_for == place {
+        "taking"
+      } else if is_too_far {
+        "too far"
+      } else {
+        (place + 1).with_noun("breath", "breaths")
+      }
+  }
+}
+
+fn expect_hand(rows: [Text], state: App) {
+  hand = state.game.poet(:you).hand
+  expect on_cards(rows[18]) == hand.map(card => card.title())
+  for slot, card in hand {
+    expect on_cards(rows[17])[slot][0] == "abcde"[slot]
+    note = if state.verse.find(card) is some(at) { "line {at + 1}" } else { "" }
+    expect on_cards(rows[20])[slot] == note
+  }
+
+  if not state.verse.is_empty() {
+    expect rows[22]
+      == paint.reason_text(score.reason_for(state.verse, state.game.chain.last().cards))
+  }
+}
+
+test "all through a game, the garden fits the screen and agrees with the game" (seed: u32) {
+  for state in positions(seed) {
+    rows = rows_of((edit frame) => draw(edit frame, state, 0))
+    expect_chain(rows, state.game.chain)
+    expect_stream(rows, state)
+    for seat in Seat.all { expect_poet(rows[12 + Int(seat)], state, seat) }
+    expect_hand(rows, state)
+  }
+}
+
+test "every line of every card fits in its half of the screen" {
+  for card in Card.all {
+    // Three images use both the short line and the long one, and they're indented by two.
+    for line in words.lines_of([card, card, card]) {
+      expect 2 + line.size <= link_column and link_column + 2 + line.size <= 80
+    }
+  }
+}
+
+test "the longest list of themes to leave behind stays clear of those to link to" {
+  var poem = Chain.new([:exile, :ginkgo_leaves, :fishing_boats])
+  poem.add(:you, [:heron])
+  rows = rows_of((edit frame) => draw_chain(edit frame, 1, poem))
+  expect rows[5] == "Autumn Night Water Travel Temple Memory Birds~"
 }

@@ -1,0 +1,63 @@
+// Whole games for the tests of the screens to look at, and ways to read a screen.
+import random
+import extra/tui { Frame }
+import ./app { App }
+
+// Returns the state after each step of a game in which the player chooses at random.
+pub fn positions(seed: u32) -> List<App> {
+  var state = App.new(seed), rng = random.new(seed)
+  state.toggle(:garden)
+  var found: List<App> = [state]
+  while not state.game.is_over() {
+    step(edit state, edit rng)
+    for _ in 0..18 { state.drift_cups() }
+    found.push(state)
+    if found.size > 1000 { panic("the game doesn't end") }
+  }
+
+  found
+}
+
+fn step(edit state: App, edit rng: random.Rng) {
+  breaths = state.game.poet(:you).breaths_left()
+  if state.rival_to_move() is not none { return state.move_rival() }
+  if state.reaching_for is not none { return state.choose_card(rng.below(5)) }
+  if not state.verse.is_empty() { return state.recite() }
+  if state.best_verse() is not none and rng.below(2) == 0 { return state.suggest() }
+  if breaths == 0 { return state.drink() }
+  if state.game.may_draft(:you) { state.reach(rng.below(min(5, breaths))) } else { state.wait() }
+}
+
+// Returns the rows of a page. It's drawn on a frame that's too large, so that anything shows that
+// would fall off an 80 by 24 screen, or land on the row that lists the keys.
+pub fn rows_of(draw: fn(edit Frame)) -> List<Text> {
+  var frame = Frame.new((90, 26))
+  draw(edit frame)
+  var rows = frame.text().lines().map(line => Text(line))
+  rows.grow_to(26, "")
+  for at, row in rows {
+    if row.char_count() > if at < 23 { 80 } else { 0 } { panic("row {at} doesn't fit: {row}") }
+  }
+
+  rows
+}
+
+// Returns the text between two columns of a row, without the spaces around it.
+pub fn cells(row: Str, from: Size, to: Size) -> Text {
+  var text = ""
+  for column, cell in row.char_list() {
+    if from <= column < to { text.push_char(cell) }
+  }
+
+  text.trim()
+}
+
+// Returns what's on one row of the cards that lie side by side.
+pub fn on_cards(row: Str) -> List<Text> {
+  var found = List<Text>()
+  for column in 0..row.char_count() by 16 {
+    found.push(cells(row.replace("─", " "), column + 1, column + 14))
+  }
+
+  found
+}
