@@ -29,3 +29,21 @@ test "the longest reason fits on a row" {
   expect reason_text(reason)
     == "+16 = 9 link Autumn Travel Memory + 6 flow Travel Memory Temple + 1 fresh Temple"
 }
+
+test "a reason fits on a row, for any verse made of the longest themes" {
+  longest = [Theme.autumn, :travel, :temple, :memory, :night, :water]
+  images = Card.all.filter(image => longest.has(image.first) and longest.has(image.second))
+  for one in images {
+    for two in images {
+      for three in images {
+        if one == two or two == three or one == three { continue }
+        found = score.reason_for([one, two, three], [one])
+
+        // A reason has the most digits when all but one of its themes link.
+        themes = found.links + found.fresh
+        reason = Reason { links: themes[1..], flows: found.flows, fresh: themes[..1] }
+        expect reason_text(reason).size <= 80
+      }
+    }
+  }
+}

@@ -1,0 +1,18 @@
+import ./samples { on_cards, positions, rows_of }
+
+test "each rival's own hand is shown under their name" (seed: u32) {
+  for state in positions(seed) {
+    rows = rows_of((edit frame) => draw_rivals(edit frame, state.game))
+    for seat in [Seat.komachi, :narihira, :shonagon] {
+      at = rows.find_where(row => row.contains(seat.title)) else panic("a rival is missing")
+      expect on_cards(rows[at + 2]) == state.game.poet(seat).hand.map(card => card.title())
+    }
+  }
+}
+
+test "the rules fit the screen, and give the real numbers" {
+  page = rows_of((edit frame) => draw_rules(edit frame)).join("\n")
+  for phrase in ["5 cups", "takes 6 breaths", "hold 5", "3  link", "2  flow", "1  fresh"] {
+    expect page.contains(phrase)
+  }
+}

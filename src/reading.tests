@@ -1,0 +1,51 @@
+import ./samples { cells, positions, rows_of }
+
+fn expect_standings(row: Str, state: App) {
+  poem = state.game.chain
+  expect cells(row, 0, 30) == if state.game.is_over() { outcome(poem.leaders()) } else { "" }
+  entries = cells(row, 30, 80).split_text(" · ").map(entry => Text(entry))
+  expect entries.sorted() == Seat.all.map(seat => "{seat.title} {poem.points_of(seat)}").sorted()
+  expect row.words().filter_map(word => word.to_int()).reversed().is_sorted()
+}
+
+// Each verse has its poet, its lines beside their cards' themes, and its own reason.
+fn expect_verse(rows: [Text], poem: Chain, at: Size) {
+  verse = poem.verses[at]
+  expect cells(rows[0], 60, 80) == verse.signature()
+  for number, card in verse.cards {
+    expect cells(rows[number], 0, 45) == words.lines_of(verse.cards)[number]
+    expect cells(rows[number], 45, 60) == "{card.first.title()} {card.second.title()}"
+  }
+
+  reason = if at == 0 { "" } else { paint.reason_text(poem.reason_at(at)) }
+  expect rows[verse.cards.size..].join("\n") == reason
+}
+
+fn expect_page(state: App, first: Size) {
+  poem = state.game.chain
+  rows = rows_of((edit frame) => draw(edit frame, state))
+  expect_standings(rows[1], state)
+  end = min(first + 4, poem.verses.size)
+  expect rows[2].contains(" Verses {first + 1} to {end} of {poem.verses.size} ")
+  blocks = rows[3..].split_where(row => row.is_empty()).filter(block => not block.is_empty())
+  expect blocks.size == end - first
+  for at, block in blocks { expect_verse(block, poem, first + at) }
+}
+
+test "an unfinished poem opens at its end, with everyone's own score" (seed: u32) {
+  var all = positions(seed)
+  for edit state in all {
+    if state.game.is_over() { break }
+    state.toggle(:poem)
+    expect_page(state, max(state.game.chain.verses.size - 4, 0))
+  }
+}
+
+test "a finished poem can be read from its beginning, a verse at a time" (seed: u32) {
+  var all = positions(seed)
+  var state = all.pop() else panic("there's no game")
+  for first in 0..state.game.chain.verses.size {
+    expect_page(state, min(first, max(state.game.chain.verses.size - 4, 0)))
+    state.scroll(1)
+  }
+}
