@@ -76,6 +76,12 @@ pub fn App.has_unsaved_play(self) -> Bool { @game.moves > 0 and @saved_as is non
 pub fn App.deal_again(edit self) { self = App { ..App.new(@seed +% 1), page: :garden } }
 
 pub fn App.save(edit self) {
+  claim before poem_file.save(poem, seed) {
+    (old @game).is_over() and poem == old @game.chain and seed == old @seed
+  }
+
+  claim @saved_as == old @saved_as or (last poem_file.save returned name and @saved_as == name)
+
   if not @game.is_over() {
     @notice = "The poem can be saved once the last cup has passed."
     return

@@ -20,6 +20,9 @@ fn text_of(poem: Chain, seed: u32) -> Text {
 // Returns the name of the file, which is the first free one of poem-7.txt, poem-7-2.txt and so on.
 pub fn save(poem: Chain, seed: u32) -> Text {
   claim if succeeds { io.save_new returned _ }
+  claim before io.save_new(data: saved) {
+    last text_of(poem, seed) returned whole and saved == whole.bytes
+  }
 
   text = text_of(poem, seed)
   var number = 1

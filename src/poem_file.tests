@@ -1,4 +1,6 @@
+import sim
 import system { FakeDisk }
+import tasks
 
 with Fs, Disk, FileInfo, FileControl = FakeDisk.new()
 
@@ -38,4 +40,22 @@ test "a full disk leaves no part of a poem" {
   Fs.free_bytes = 20
   expect save(sample(), 7) fails io.Error { reason: :full, .. }
   expect io.list_names(".").is_empty()
+}
+
+test "whatever fails, an older poem is untouched, and one that's said to be saved is whole" {
+  io.save("poem-7.txt", "mine")
+  saved: Text? = simulate(() => some(save(sample(), 7)) catch _ { none })
+  Disk.restart(Sim.below(9))
+  expect io.read_text("poem-7.txt") == "mine"
+  expect saved is none or saved == "poem-7-2.txt"
+  if saved is not none or io.exists("poem-7-2.txt") {
+    expect io.read_text("poem-7-2.txt") == text_of(sample(), 7)
+  }
+}
+
+test "games of the same deal that are saved at once each get a file of their own" {
+  poems = [sample(), Chain.new([:owl]), Chain.new([:heron])]
+  names = simulate(only: [], () => tasks.map_index(3, at => save(poems[at], 7)))
+  expect names.sorted() == ["poem-7-2.txt", "poem-7-3.txt", "poem-7.txt"]
+  for at, name in names { expect io.read_text("./{name}") == text_of(poems[at], 7) }
 }
