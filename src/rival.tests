@@ -113,3 +113,64 @@ test "each plan that a rival weighs is legal, and leaves you just what it thinks
     if seat != :you { expect tried.leaves_you == really_left(state, known) }
   }
 }
+
+test "a rival recites without drafting, if a pick would float a good card down to you" {
+  sight = Sight {
+    ..sight_with([:moonrise, :temple_doves], []),
+    hand: [:gulls, :open_door, :sparrows],
+    breaths: 1,
+    your_breaths: 1,
+  }
+
+  expect choose(sight, temper_of(:narihira))
+    == Plan { pick: none, ending: :recite([:open_door, :sparrows, :gulls]) }
+}
+
+test "each rival reaches for the card that completes its own verse" {
+  sight = Sight {
+    ..sight_with([:owl, :exile, :open_door], []),
+    hand: [:sparrows, :gulls],
+    breaths: 3,
+  }
+
+  for seat in rivals {
+    expect choose(sight, temper_of(seat)).pick?.card == :open_door
+  }
+}
+
+test "Komachi waits on a middling verse that Narihira recites" {
+  sight = Sight { ..sight_with([:owl], []), hand: [:open_door, :sparrows] }
+  expect choose(sight, temper_of(:komachi)).ending == :wait
+  expect choose(sight, temper_of(:narihira)).ending == :recite([:open_door, :sparrows])
+}
+
+test "a rival keeps the card that makes its link, though it has least in common with the rest" {
+  sight = Sight {
+    ..sight_with([:moonrise], []),
+    hand: [:exile, :owl, :heron, :fireflies, :fishing_boats],
+  }
+
+  expect spare_card(sight, :moonrise) == :heron
+}
+
+test "a rival's turn only gives up a better plan in order to leave you less" {
+  var times_aimed = 0
+  for seed in 0..3 {
+    var state = Game.new(u32(seed))
+    while state.turn() is some(seat) {
+      sight = sight_of(state, seat)
+      all = candidates(sight, temper_of(seat))
+      plan = take_turn(edit state, seat)
+      expect plan == choose(sight, temper_of(seat))
+      chosen = all.first_where(
+        each => each.plan.pick == plan.pick and each.plan.ending == plan.ending
+      ) else panic("it didn't weigh that plan")
+      expect all.all(each => each.gain <= chosen.gain or each.leaves_you > chosen.leaves_you)
+      other_picks = all.filter(each => each.plan.pick != plan.pick)
+      expect plan.is_aimed_at_you == other_picks.any(each => each.gain > chosen.gain + 1.0)
+      times_aimed += Int(plan.is_aimed_at_you)
+    }
+  }
+
+  expect times_aimed > 0
+}
