@@ -316,6 +316,14 @@ spec fn is_answer_by(seat: Seat, was: Game, now: Game) -> Bool {
     }
 }
 
+// No card moves in the deck, the stream or another hand. Since none is ever lost, this poet keeps
+// all that they didn't recite.
+spec fn leaves_other_cards(seat: Seat, was: Game, now: Game) -> Bool {
+  now.deck == was.deck
+    and now.stream == was.stream
+    and every at, poet in now.poets { at == Int(seat) or poet.hand == was.poets[at].hand }
+}
+
 // Answers this cup with a verse from the poet's hand.
 pub fn Game.recite(edit self, seat: Seat, verse: [Card]) {
   claim succeeds
@@ -332,6 +340,7 @@ pub fn Game.recite(edit self, seat: Seat, verse: [Card]) {
   }
 
   claim if succeeds { is_answer_by(seat, old self, self) }
+  claim leaves_other_cards(seat, old self, self)
 
   if @turn() != seat { fail Refusal.not_your_turn }
   rest = without(@poet(seat).hand, verse) else fail Refusal.no_such_card
@@ -346,7 +355,7 @@ pub fn Game.drink(edit self, seat: Seat) {
   claim succeeds == ((old self).turn() == seat and (old self).poet(seat).spent == 6)
   claim if succeeds { not (old self).poet(seat).has_answered }
   claim if succeeds { is_answer_by(seat, old self, self) }
-  claim @chain == old @chain
+  claim leaves_other_cards(seat, old self, self) and @chain == old @chain
 
   if @turn() != seat { fail Refusal.not_your_turn }
   if not @poet(seat).is_out_of_time() { fail Refusal.cup_has_not_arrived }
