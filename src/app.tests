@@ -26,3 +26,28 @@ test "a poet's deed says what they really took, and what they really scored" (se
     expect deed.took == took and deed.outcome == outcome
   }
 }
+
+test "a rival is shown as eyeing you just when its plan was aimed at you" (seed: u32) {
+  all = positions(seed)
+  for at in 1..all.size {
+    seat = all[at - 1].rival_to_move() else continue
+    var current = copy all[at - 1].game
+    expect all[at].deeds[Int(seat)].is_aimed_at_you
+      == rival.take_turn(edit current, seat).is_aimed_at_you
+  }
+}
+
+test "Tab considers the whole hand, against the last two verses" (seed: u32) {
+  for state in positions(seed) {
+    (hand, poem) = (state.game.poet(:you).hand, state.game.chain)
+    expect state.best_verse() == arrange.best(hand, poem.last().cards, poem.before_last())
+  }
+}
+
+test "the cups are adrift until each is drawn where it really is, even a new one" {
+  for state in positions(1) {
+    var drifting = App { ..state, cup_steps: [0; 4] }
+    while drifting.are_cups_adrift() { drifting.drift_cups() }
+    expect drifting.cup_steps == state.cup_steps
+  }
+}

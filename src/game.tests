@@ -175,3 +175,9 @@ test "poets begin each cup in the order that they answered the last" (seed: u32)
     expected = answered
   }
 }
+
+test "the deck is shuffled, so that any card can be dealt to you" {
+  var dealt = Set<Card>()
+  for seed in 0..500 { dealt.extend(Game.new(u32(seed)).poet(:you).hand) }
+  expect dealt.size == 85
+}

@@ -81,6 +81,15 @@ fn expect_stream(rows: [Text], state: App) {
   }
 }
 
+// The prompt only asks for what the game would accept.
+fn expect_prompt(row: Str, state: App) {
+  (current, is_free) = (state.game, state.reaching_for is none)
+  has_time = current.poet(:you).spent < 6
+  expect row.contains("Take ") == (is_free and has_time and current.may_draft(:you))
+  expect row.contains("drink") == (current.turn() == :you and not has_time)
+  expect row.contains("let go") == not is_free
+}
+
 fn expect_hand(rows: [Text], state: App) {
   hand = state.game.poet(:you).hand
   expect on_cards(rows[18]) == hand.map(card => card.title())
@@ -102,6 +111,7 @@ test "all through a game, the garden fits the screen and agrees with the game" (
     expect_chain(rows, state.game.chain)
     expect_stream(rows, state)
     for seat in Seat.all { expect_poet(rows[12 + Int(seat)], state, seat) }
+    expect_prompt(rows[16], state)
     expect_hand(rows, state)
   }
 }

@@ -21,3 +21,5 @@ test "the theme that made the last link can't make the next" {
 test "a theme comes back once it's three verses old" {
   expect fault([:lamplit_loom], [:homecoming], last) is none
 }
+
+expect "{Fault.looks_back(:night)}" == "Night looks back to the verse before last."

@@ -47,3 +47,11 @@ test "a reason fits on a row, for any verse made of the longest themes" {
     }
   }
 }
+
+test "each theme on a card has its own color" {
+  var frame = Frame.new((card_width, 4)), poem = Chain.new([:hazy_moon, :petal_raft])
+  poem.add(:you, [:ferry, :parting])
+  card(edit frame, 0, 0, :long_wait, Edge {}, poem)
+  runs = frame.runs()[2]
+  expect runs.has(run("Night", stale)) and runs.has(run("Love", open))
+}

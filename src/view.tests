@@ -233,3 +233,48 @@ test "the water moves by itself, and the cup doesn't" {
   after = player.let_pass(ripple_step)
   expect before != after and after.count("6 breaths") == 4
 }
+
+test "a verse takes three cards, and not a fourth" {
+  var player = Player.new(1)
+  expect player.press("2adbc").contains("A verse has at most 3 images.")
+  expect player.state.verse == [:inn_rooster, :high_pass, :frosty_stars]
+}
+
+test "a verse that can't be recited says why, and shows no score" {
+  var player = Player.new(1)
+  screen = player.press("b")
+  expect screen.contains("It shares no theme with the last verse.") and not screen.contains("+")
+}
+
+test "a rival gives you time to read a new verse" {
+  var player = Player.new(1)
+  _ = player.press("a\r")
+  expect player.let_pass(2300ms).contains("Komachi is composing")
+  expect player.let_pass(100ms).contains("Narihira is composing")
+}
+
+test "saving from the garden shows where the poem went" {
+  var player = Player.new(1)
+  player.play_to_the_end()
+  expect player.press("\x1b").contains("Cup 5 of 5 · deal 1")
+  expect player.press("s").contains("Saved as poem-1.txt")
+}
+
+test "q still asks in a window that's too small" {
+  var player = Player.new(1, (70, 20))
+  expect player.press("1q").contains("Press q again to quit")
+}
+
+// The rows that have something on them. The ripples are left out, since each row has its own.
+fn Player.filled_rows(edit self) -> List<Text> {
+  calm = @screen().replace("~", " ").replace("≈", " ")
+  calm.lines().filter(line => not line.is_blank()).map(line => Text(line.trim()))
+}
+
+test "a larger terminal shows all the same rows" {
+  var small = Player.new(1), large = Player.new(1, each((81, 28), (80, 29), (120, 50)))
+  for typed in ["2\t", "\r", " ", "1", "p", "r", "?"] {
+    _ = (small.press(typed), large.press(typed))
+    expect large.filled_rows() == small.filled_rows()
+  }
+}
