@@ -28,3 +28,8 @@ test "a tie has more than one leader" {
   chain.add(:shonagon, [:heron])
   expect chain.leaders() == [:you, :shonagon]
 }
+
+test "a verse is signed by its own poet" {
+  signatures = Seat.all.map(author => Text(Verse { author, cards: [:owl] }.signature()))
+  expect signatures == ["You", "Komachi", "Narihira", "Shonagon"]
+}
