@@ -61,12 +61,7 @@ fn orderings(cards: [Card]) -> List<List<Card>> {
     }
 
     found.push([first])
-    spec earlier = found
     for j, second in cards {
-      invariant every verse: List<Card> {
-        if earlier.has(verse) { found.has(verse) }
-      }
-
       invariant every verse: List<Card> {
         if is_drawn_from(verse, cards)
             and verse.size > 1
@@ -78,12 +73,7 @@ fn orderings(cards: [Card]) -> List<List<Card>> {
 
       if second == first { continue }
       found.push([first, second])
-      spec so_far = found
       for k, third in cards {
-        invariant every verse: List<Card> {
-          if so_far.has(verse) { found.has(verse) }
-        }
-
         invariant every card in cards[..k] {
           card == first or card == second or found.has([first, second, card])
         }

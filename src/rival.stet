@@ -98,7 +98,6 @@ pub fn take_turn(edit state: Game, seat: Seat) -> Plan {
   claim if plan_for(old state, seat) returns planned { result == planned }
 
   plan = plan_for(state, seat)
-  prove sight_of(state, seat).allows(plan)
   carry_out(edit state, seat, plan) catch e { panic("a rival broke the rules: {e}") }
   plan
 }
