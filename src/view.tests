@@ -265,6 +265,22 @@ test "q still asks in a window that's too small" {
   expect player.press("1q").contains("Press q again to quit")
 }
 
+test "rivals wait while the window is too small" {
+  var player = Player.new(1)
+  _ = player.press("5 ")
+  player.session.resize((79, 24))
+  _ = player.let_pass(1m)
+  player.session.resize((80, 24))
+  expect player.let_pass(800ms).contains("Komachi is composing")
+  expect player.let_pass(100ms).contains("Narihira is composing")
+}
+
+test "a card that the window is too small to show can't be taken" {
+  var player = Player.new(1, (80, 23))
+  _ = player.press("5")
+  expect player.state.game.poet(:you).spent == 0
+}
+
 // The rows that have something on them. The ripples are left out, since each row has its own.
 fn Player.filled_rows(edit self) -> List<Text> {
   calm = @screen().replace("~", " ").replace("≈", " ")
