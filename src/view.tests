@@ -2,6 +2,7 @@
 
 import io
 import system { FakeDisk }
+import ./samples { positions }
 import ./words
 
 with Fs, Disk, FileInfo, FileControl = FakeDisk.new()
@@ -279,6 +280,30 @@ test "a card that the window is too small to show can't be taken" {
   var player = Player.new(1, (80, 23))
   _ = player.press("5")
   expect player.state.game.poet(:you).spent == 0
+}
+
+test "whatever hides the garden, neither time nor a key makes a move" (seed: u32, at: u8) {
+  all = positions(seed)
+  state = all[Int(at) % all.size]
+  hidden_by = [
+    (app.Page.poem, (80, 24)),
+    (:rivals, (80, 24)),
+    (:rules, (80, 24)),
+    (:garden, (79, 50)),
+    (:garden, (120, 23)),
+    (:garden, (1, 1)),
+  ]
+
+  for (page, size) in hidden_by {
+    var player = Player { state, session: ui.Session.new(size) }
+    player.state.toggle(page)
+
+    // Enter comes last, since it leaves a page.
+    for key in "12345abcde\t x\x7f\r".chars {
+      _ = (player.let_pass(1m), player.press("{key}"))
+      expect player.state.game == state.game and player.state.verse == state.verse
+    }
+  }
 }
 
 // The rows that have something on them. The ripples are left out, since each row has its own.
