@@ -23,6 +23,7 @@
 - You can't reach for a card that costs more breaths than you have. If you spend your last breath, you have to recite or drink in that turn, and you can't drink any sooner.
 - Poets with the same points share the prize.
 - Time passes only by moves, so you can think for as long as you like. Rivals wait while you're on another page.
+- While the window is too small, rivals wait, and you can only quit.
 - A rival is shown as "eyeing you" when it has given up a pick that it rates over a point better, in order to leave you less. If it answered the cup in that turn, its answer is shown instead.
 - The verse that you're arranging is shown on one row, and ends in … if it's too long. Once it's recited, it's shown whole.
 - If a poem's name is taken, it's saved as poem-42-2.txt, and so on. A game in progress isn't saved.

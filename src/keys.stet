@@ -5,12 +5,14 @@ import ./app { App, verses_per_page }
 
 pub const hand_keys = "abcde"
 
-pub fn press(edit state: App, key: Key) {
+// If the window is too small to show the page, only q works.
+pub fn press(edit state: App, key: Key, is_page_shown: Bool = true) {
   state.notice.clear()
   warned_of = state.warned_of.take()
   match key {
     :char('q') if state.has_unsaved_play() and warned_of != 'q' => warn(edit state, 'q', "quit")
     :char('q') => ui.quit()
+    _ if not is_page_shown => {}
     :char('n') if not state.game.is_over() => {}
     :char('n') if state.has_unsaved_play() and warned_of != 'n' => warn(edit state, 'n', "deal")
     :char('n') => state.deal_again()

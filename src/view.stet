@@ -20,14 +20,29 @@ const cup_step = 50ms
 
 // This runs again after every key or timer, so it changes the state only inside a handler.
 pub fn show(edit state: App) {
+  ui.with_size((columns, rows) => {
+    has_room = columns >= paint.width and rows >= paint.height
+    ui.intercept_keys(event => {
+      :key(key, :plain) = event else return false
+      keys.press(edit state, key, is_page_shown: has_room)
+      true
+    })
+
+    if has_room { show_page(edit state) } else { ask_for_room(state) }
+  })
+}
+
+fn ask_for_room(state: App) {
+  ui.canvas((edit frame) => {
+    frame.put(0, 0, "The garden needs {paint.width} by {paint.height}.", paint.strong)
+    frame.put(0, 1, "Please enlarge the window.", paint.plain)
+    frame.put(0, 2, state.notice, paint.lacquer)
+  })
+}
+
+fn show_page(edit state: App) {
   drift = ui.elapsed().ms() / ripple_step.ms()
   ui.canvas((edit frame) => draw(edit frame, state, drift))
-  ui.intercept_keys(event => {
-    :key(key, :plain) = event else return false
-    keys.press(edit state, key)
-    true
-  })
-
   pace_rivals(edit state)
   if state.are_cups_adrift() and ui.every("cups", cup_step) { state.drift_cups() }
 
@@ -45,13 +60,6 @@ fn pace_rivals(edit state: App) {
 
 // Centers the page in a large terminal.
 fn draw(edit frame: Frame, state: App, drift: Int) {
-  if frame.columns < paint.width or frame.rows < paint.height {
-    frame.put(0, 0, "The garden needs {paint.width} by {paint.height}.", paint.strong)
-    frame.put(0, 1, "Please enlarge the window.", paint.plain)
-    frame.put(0, 2, state.notice, paint.lacquer)
-    return
-  }
-
   var page = Frame.new((paint.width, if frame.rows >= max_rows { max_rows } else { paint.height }))
   page.put(0, 0, "Before the Cup Arrives", paint.strong)
   heading = "Cup {state.game.cup} of {game.cups} · deal {state.seed}"

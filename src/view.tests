@@ -262,8 +262,12 @@ test "saving from the garden shows where the poem went" {
 }
 
 test "q still asks in a window that's too small" {
-  var player = Player.new(1, (70, 20))
-  expect player.press("1q").contains("Press q again to quit")
+  var player = Player.new(1)
+  _ = player.press("1")
+  player.session.resize((70, 20))
+  expect player.press("q").contains("Press q again to quit")
+  _ = player.press("q")
+  expect player.session.has_quit()
 }
 
 test "rivals wait while the window is too small" {
