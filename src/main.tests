@@ -47,3 +47,23 @@ test "a seed that's out of range is refused" {
   Env.arguments = ["--seed", each("-1", "4294967296", "moon")]
   expect main() == 2
 }
+
+// Returns the state after these keys arrive all at once, as they can over a slow connection.
+fn after_typing(typed: Str) -> App {
+  var state = App.new(1)
+  state.toggle(:garden)
+  Stdin.after(1s, typed)
+  Stdin.after(1500ms, "\x03")  // This comes before a rival's pause is over.
+  expect run_on_screen(edit state) == :interrupted
+  state
+}
+
+test "Esc and a key just after it both count" {
+  run_as_written()
+  expect after_typing("p\x1ba").verse == [:inn_rooster]
+}
+
+test "Backspace works on a terminal that sends it as Ctrl-H" {
+  run_as_written()
+  expect after_typing("ab\x08").verse == [:inn_rooster]
+}
