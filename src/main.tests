@@ -2,6 +2,8 @@
 import sockets { FakeSignals }
 import system { FakeEnv, FakeLog, FakeStdin, FakeStdout }
 import unix { FakeTerminal }
+import extra/tui { Key }
+import ./keys
 
 with Env = FakeEnv.new(),
   Log = FakeLog.new(),
@@ -66,4 +68,30 @@ test "Esc and a key just after it both count" {
 test "Backspace works on a terminal that sends it as Ctrl-H" {
   run_as_written()
   expect after_typing("ab\x08").verse == [:inn_rooster]
+}
+
+const named_keys: [(Str, Key); 7] = [
+  ("\x1b", :escape),
+  ("\r", :enter),
+  ("\t", :tab),
+  ("\x7f", :backspace),
+  ("\x08", :backspace),
+  ("\x1b[A", :up),
+  ("\x1b[6~", :page_down),
+]
+
+test "every key that the terminal sends counts, however fast they come" (choices: List<u8>) {
+  run_as_written()
+  all = named_keys.map(((sent, key)) => (Text(sent), key))
+    + "15abcx pr?".char_list().map(letter => ("{letter}", Key.char(letter)))
+  var expected = App.new(1), typed = ""
+  expected.toggle(:garden)
+  for choice in choices {
+    (sent, key) = all[Int(choice) % all.size]
+    typed.add(sent)
+    keys.press(edit expected, key)
+  }
+
+  found = after_typing(typed)
+  expect (found.game, found.page, found.verse) == (expected.game, expected.page, expected.verse)
 }
