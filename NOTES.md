@@ -27,4 +27,5 @@
 - A rival is shown as "eyeing you" when it has given up a pick that it rates over a point better, in order to leave you less. If it answered the cup in that turn, its answer is shown instead.
 - The verse that you're arranging is shown on one row, and ends in … if it's too long. Once it's recited, it's shown whole.
 - If a poem's name is taken, it's saved as poem-42-2.txt, and so on. A game in progress isn't saved.
+- Esc counts however soon another key follows it, so Alt and a key count as Esc and then that key. Ctrl-H is Backspace.
 - q and n have to be pressed twice to discard a poem that isn't saved. Ctrl-C doesn't ask. n deals the next number.

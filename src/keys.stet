@@ -5,6 +5,14 @@ import ./app { App, verses_per_page }
 
 pub const hand_keys = "abcde"
 
+pub fn key_of(event: tui.Event) -> Key? {
+  match event {
+    :key(key, :plain) => key
+    :key(:char('h'), :ctrl) => :backspace  // as some terminals send it
+    else => none
+  }
+}
+
 // If the window is too small to show the page, only q works.
 pub fn press(edit state: App, key: Key, is_page_shown: Bool = true) {
   state.notice.clear()

@@ -23,7 +23,7 @@ pub fn show(edit state: App) {
   ui.with_size((columns, rows) => {
     has_room = columns >= paint.width and rows >= paint.height
     ui.intercept_keys(event => {
-      :key(key, :plain) = event else return false
+      key = keys.key_of(event) else return false
       keys.press(edit state, key, is_page_shown: has_room)
       true
     })
