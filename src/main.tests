@@ -20,6 +20,15 @@ test "q quits, and the terminal is put back" {
   expect Stdout.out.contains("Before the Cup Arrives")
 }
 
+test "the mouse is left to the terminal, so that a verse can be selected and copied" {
+  run_as_written()
+  Stdin.after(1s, "q")
+  expect main() == 0
+
+  // These modes ask for clicks, drags and all motion.
+  for mode in [1000, 1002, 1003] { expect not Stdout.out.contains("\x1b[?{mode}h") }
+}
+
 test "Ctrl-C isn't a success" {
   run_as_written()
   Stdin.after(1s, "\x03")
