@@ -42,6 +42,15 @@ test "a pick is only said to be aimed at you if it cost the rival something" {
   expect not choose(Sight { ..sight, your_breaths: 0 }, temper_of(:shonagon)).is_aimed_at_you
 }
 
+test "a rival isn't eyeing you when it takes the card that it wanted anyway" {
+  var state = Game.new(15)
+  _ = take_turn(edit state, :you)
+  all = candidates(sight_of(state, :komachi), temper_of(:komachi))
+  plan = take_turn(edit state, :komachi)
+  expect all.max_by(each => each.gain)?.plan.pick == plan.pick and plan.ending == :wait
+  expect not plan.is_aimed_at_you
+}
+
 test "on its last breath a rival recites if it can, and otherwise drinks" {
   for seat in rivals {
     sight = Sight { ..sight_with([:owl], []), breaths: 1 }
