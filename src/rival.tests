@@ -51,6 +51,17 @@ test "a rival isn't eyeing you when it takes the card that it wanted anyway" {
   expect not plan.is_aimed_at_you
 }
 
+test "a rival that's eyeing you would have picked differently without you" (seed: u32) {
+  var state = Game.new(seed)
+  while state.turn() is some(seat) {
+    without_you = Sight { ..sight_of(state, seat), your_hand: [], your_breaths: 0 }
+    plan = take_turn(edit state, seat)
+    if plan.is_aimed_at_you {
+      expect choose(without_you, temper_of(seat)).pick != plan.pick
+    }
+  }
+}
+
 test "on its last breath a rival recites if it can, and otherwise drinks" {
   for seat in rivals {
     sight = Sight { ..sight_with([:owl], []), breaths: 1 }
