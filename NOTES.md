@@ -24,7 +24,7 @@
 - Poets with the same points share the prize.
 - Time passes only by moves, so you can think for as long as you like. Rivals wait while you're on another page.
 - While the window is too small, rivals wait, and you can only quit.
-- A rival is shown as "eyeing you" when it has given up a pick that it rates over a point better, in order to leave you less. If it answered the cup in that turn, its answer is shown instead.
+- A rival is shown as "eyeing you" when it has given up a pick that it rates over a point better than the one it made, in order to leave you less. If it answered the cup in that turn, its answer is shown instead.
 - The verse that you're arranging is shown on one row, and ends in … if it's too long. Once it's recited, it's shown whole.
 - If a poem's name is taken, it's saved as poem-42-2.txt, and so on. A game in progress isn't saved.
 - Esc counts however soon another key follows it, so Alt and a key count as Esc and then that key. Ctrl-H is Backspace.

@@ -155,10 +155,10 @@ fn choose(sight: Sight, temper: Temper) -> Plan {
   all = candidates(sight, temper)
   chosen = all.max_by(each => each.gain - temper.spite * F64(each.leaves_you))
     else panic("a poet whose turn it is can always draft")
-  is_aimed_at_you = all.any(each => {
-    each.gain > chosen.gain + 1.0 and each.plan.pick?.place != chosen.plan.pick?.place
-  })
 
+  // A pick is worth as much as its best ending, whichever one was chosen.
+  endings = all.filter(each => each.plan.pick == chosen.plan.pick)
+  is_aimed_at_you = all.any(other => endings.all(each => other.gain > each.gain + 1.0))
   Plan { ..chosen.plan, is_aimed_at_you }
 }
 

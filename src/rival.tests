@@ -186,8 +186,9 @@ test "a rival's turn only gives up a better plan in order to leave you less" {
         each => each.plan.pick == plan.pick and each.plan.ending == plan.ending
       ) else panic("it didn't weigh that plan")
       expect all.all(each => each.gain <= chosen.gain or each.leaves_you > chosen.leaves_you)
-      other_picks = all.filter(each => each.plan.pick != plan.pick)
-      expect plan.is_aimed_at_you == other_picks.any(each => each.gain > chosen.gain + 1.0)
+      same_pick = all.filter(each => each.plan.pick == plan.pick)
+      best = same_pick.max_by(each => each.gain) else panic("it didn't weigh that pick")
+      expect plan.is_aimed_at_you == all.any(each => each.gain > best.gain + 1.0)
       times_aimed += Int(plan.is_aimed_at_you)
     }
   }
