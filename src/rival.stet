@@ -94,7 +94,12 @@ pub proof fn rivals_cannot_see_the_deck(one: Game, other: Game, seat: Seat) {
 pub fn take_turn(edit state: Game, seat: Seat) -> Plan {
   proved require state.turn() == seat and state.drafter is none
   claim never panics
+  claim terminates
   claim state.drafter is none
+
+  // The turn is really played, at the cost of a breath or an answer.
+  claim state.answers_of(seat) == (old state).answers_of(seat) + 1
+    or state.poet(seat).spent > (old state).poet(seat).spent
   claim if plan_for(old state, seat) returns planned { result == planned }
 
   plan = plan_for(state, seat)
