@@ -1,7 +1,7 @@
 // The poem so far, and who wrote each verse.
 import ./cards { Card }
 import ./link { Fault, is_allowed }
-import ./score { Reason, points_by_the_rules }
+import ./score { Reason, names_the_themes, points_by_the_rules }
 
 pub table Seat | title: Str {
   you          | "You"
@@ -64,6 +64,7 @@ pub fn Chain.add(edit self, author: Seat, cards: [Card]) {
 pub fn Chain.reason_at(self, at: Size) -> Reason {
   require 1 <= at < @verses.size
   claim result.points() == points_by_the_rules(@verses[at].cards, @verses[at - 1].cards)
+  claim names_the_themes(result, @verses[at].cards, @verses[at - 1].cards)
 
   score.reason_for(@verses[at].cards, @verses[at - 1].cards)
 }

@@ -50,6 +50,13 @@ pub spec fn points_by_the_rules(verse: [Card], last: [Card]) -> Int {
     + Theme.all.count(theme => carries(verse, theme) and not carries(last, theme))
 }
 
+pub spec fn names_the_themes(reason: Reason, verse: [Card], last: [Card]) -> Bool {
+  reason.flows == flow_themes(verse, last) and every theme in Theme.all {
+    reason.links.has(theme) == (carries(verse, theme) and carries(last, theme))
+      and reason.fresh.has(theme) == (carries(verse, theme) and not carries(last, theme))
+  }
+}
+
 // Different cards have at most one theme in common.
 fn common_theme(one: Card, other: Card) -> Theme? {
   claim (result is not none) == connects(one, other)
@@ -76,11 +83,7 @@ fn flows_of(verse: [Card], last: [Card]) -> List<Theme> {
 
 pub fn reason_for(verse: [Card], last: [Card]) -> Reason {
   claim result.points() == points_by_the_rules(verse, last)
-  claim result.flows == flow_themes(verse, last)
-  claim every theme in Theme.all {
-    result.links.has(theme) == (carries(verse, theme) and carries(last, theme))
-      and result.fresh.has(theme) == (carries(verse, theme) and not carries(last, theme))
-  }
+  claim names_the_themes(result, verse, last)
 
   Reason {
     links: Theme.all.filter(theme => has_theme(verse, theme) and has_theme(last, theme)),
