@@ -264,6 +264,12 @@ pub fn Game.draft(edit self, seat: Seat, place: Size, released: Card? = none) {
       and @poet(seat).hand.has((old @stream)[place])
   }
 
+  // The other cards float down in order, and one that's let go joins the end of the line.
+  claim if succeeds {
+    @stream + @deck
+      == (old @stream).without(place) + old @deck + if released is some(card) { [card] } else { [] }
+  }
+
   claim if succeeds { goes_to_the_back(seat, old self, self) and @drafter == seat }
   claim @chain == old @chain and @cup == old @cup
   claim every card in (old self).poet(seat).hand { card == released or @poet(seat).hand.has(card) }
