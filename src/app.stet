@@ -40,6 +40,9 @@ pub type App {
   // A rival plays a whole turn at once, so only the player is ever partway through one.
   claim @game.drafter is none or @game.drafter == :you
 
+  // A game in progress never counts as saved, even if the one before it was.
+  claim @saved_as is none or @game.is_over()
+
 pub fn App.new(seed: u32) -> App { App { seed, game: Game.new(seed) } }
 
 // Turns to a page, or back to the garden if that page is already open. A finished poem opens at its

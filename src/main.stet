@@ -7,10 +7,15 @@ import screen_io { ScreenIo }
 import terminal
 import extra/term_ui as ui
 import ./app { App }
+import ./poem_file
 import ./view
 
 // No file is ever replaced or removed.
 claim never uses files except [io.save_new]
+
+// So that App.save's claims cover every file that's written.
+claim never uses io.save_new except [poem_file.save]
+claim never uses poem_file.save except [App.save]
 
 // Before the Cup Arrives: a card drafting game of linked verse.
 data Options {
