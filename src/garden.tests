@@ -131,3 +131,16 @@ test "the longest list of themes to leave behind stays clear of those to link to
   rows = rows_of((edit frame) => draw_chain(edit frame, 1, poem))
   expect rows[5] == "Autumn Night Water Travel Temple Memory Birds~"
 }
+
+test "gold marks whose turn it is, and red a cup that's about to arrive" (seed: u32) {
+  for state in positions(seed) {
+    for seat in Seat.all {
+      var frame = Frame.new((80, 1))
+      draw_poet(edit frame, 0, state, seat, 0)
+      (runs, poet) = (frame.runs()[0], state.game.poet(seat))
+      expect runs.any(each => each.style == paint.gold) == (state.game.turn() == seat)
+      expect runs.any(each => each.style == paint.lacquer and each.text.contains("breath"))
+        == (poet.spent >= 5 and not poet.has_answered)
+    }
+  }
+}

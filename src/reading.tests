@@ -49,3 +49,13 @@ test "a finished poem can be read from its beginning, a verse at a time" (seed: 
     state.scroll(1)
   }
 }
+
+test "your name is in gold, and no other poet's is" {
+  for state in positions(1) {
+    poem = state.game.chain
+    var frame = Frame.new((80, 4))
+    _ = draw_verse(edit frame, 0, poem, poem.verses.size - 1)
+    gold = frame.runs()[0].filter(each => each.style == paint.gold).map(each => each.text)
+    expect gold.join("") == if poem.last().author == :you { "You" } else { "" }
+  }
+}
