@@ -1,11 +1,12 @@
 // The state of the interface, and what the player can do to it. It knows nothing about the screen.
-import ./arrange
+import ./arrange { is_drawn_from }
 import ./cards { Card }
 import ./chain { Seat }
 import ./game { Game, Refusal, breaths_per_cup, hand_limit }
-import ./link { Fault, max_images }
+import ./link { Fault, is_allowed, max_images }
 import ./poem_file
 import ./rival
+import ./score { points_by_the_rules }
 
 pub const verses_per_page = 4
 pub const steps_per_breath = 3
@@ -153,7 +154,22 @@ pub fn App.best_verse(self) -> arrange.Arrangement? {
   arrange.best(@game.poet(:you).hand, @game.chain.last().cards, @game.chain.before_last())
 }
 
+spec fn App.could_recite(self, verse: [Card]) -> Bool {
+  is_drawn_from(verse, @game.poet(:you).hand)
+    and is_allowed(verse, @game.chain.last().cards, @game.chain.before_last())
+}
+
 pub fn App.suggest(edit self) {
+  claim every other: List<Card> {
+    if @could_recite(other) {
+      @could_recite(@verse)
+        and points_by_the_rules(@verse, @game.chain.last().cards)
+          >= points_by_the_rules(other, @game.chain.last().cards)
+    }
+  }
+
+  claim @game == old @game
+
   if @best_verse() is some(best) {
     @verse = best.cards
   } else {
