@@ -43,6 +43,9 @@ pub type App {
 
   // A game in progress never counts as saved, even if the one before it was.
   claim @saved_as is none or @game.is_over()
+  claim every method {
+    @saved_as is none or @saved_as == old @saved_as or poem_file.save returned _
+  }
 
 pub fn App.new(seed: u32) -> App { App { seed, game: Game.new(seed) } }
 
