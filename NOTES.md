@@ -4,6 +4,11 @@
 - The brief says that each *image* connects with the previous one, and also that a *verse* shares a theme with the last. Here the rule binds whole verses, of one to three images. An image that connects with the image just before it earns points, but doesn't have to.
 - May a poet answer their own verse? Here they may. It only happens when nobody else has recited since they did, on an earlier cup.
 - Is a card that's let go from a full hand "used"? Here it isn't: it goes under the deck, and only a card that's recited is gone for good.
+- What should happen when no card that's left can link? A verse has to leave a fresh theme, but every card with that theme may be recited already, or look back. Here play goes on, and everyone drinks each remaining cup. It happened in 8 of 3,000 computer games. The game could end there instead, or the host could open again.
+- May a poet drink while they hold a verse? Here they may, and Shonagon does so about once in seven games, to leave you less. She could be made to recite.
+- What does a rival's pick leave you once you've answered the cup? Here a rival who waits judges that by the present chain, though it will usually have moved on before your next turn. So it sometimes holds back a verse to spite you, and then recites before you move anyway. It could ignore you until it answers.
+- Is "the least time" counted for one cup, or for the whole game? Here it's one cup, among the poets who haven't answered it.
+- Is 80 by 24 worth two things that don't fit? About one verse in five ends in … while you arrange it, and about two picks in five that are aimed at you aren't shown as "eyeing you" (both are below). Showing them needs a larger window, or something else left out.
 
 ## Rules that must always hold
 1. Every verse in the poem shares a theme with the verse before it, and none with the verse before that.

@@ -62,7 +62,7 @@ test "a rival that's eyeing you would have picked differently without you" (seed
   }
 }
 
-test "on its last breath a rival recites if it can, and otherwise drinks" {
+test "on its last breath, a rival with nothing to deny you recites if it can, or else drinks" {
   for seat in rivals {
     sight = Sight { ..sight_with([:owl], []), breaths: 1 }
     expect choose(sight, temper_of(seat)).ending == :drink
