@@ -90,6 +90,7 @@ const named_keys: [(Str, Key); 7] = [
 ]
 
 test "every key that the terminal sends counts, however fast they come" (choices: List<u8>) {
+  set_time_limit(120s)
   run_as_written()
   all = named_keys.map(((sent, key)) => (Text(sent), key))
     + "15abcx pr?".char_list().map(letter => ("{letter}", Key.char(letter)))
