@@ -1,13 +1,8 @@
 # Notes
 
 ## Open questions
-- The brief says that each *image* connects with the previous one, and also that a *verse* shares a theme with the last. Here the rule binds whole verses, of one to three images. An image that connects with the image just before it earns points, but doesn't have to.
-- May a poet answer their own verse? Here they may. It only happens when nobody else has recited since they did, on an earlier cup.
-- Is a card that's let go from a full hand "used"? Here it isn't: it goes under the deck, and only a card that's recited is gone for good.
 - What should happen when no card that's left can link? A verse has to leave a fresh theme, but every card with that theme may be recited already, or look back. Here play goes on, and everyone drinks each remaining cup. It happened in 8 of 3,000 computer games. The game could end there instead, or the host could open again.
 - May a poet drink while they hold a verse? Here they may, and Shonagon does so about once in seven games, to leave you less. She could be made to recite.
-- What does a rival's pick leave you once you've answered the cup? Here a rival who waits judges that by the present chain, though it will usually have moved on before your next turn. So it sometimes holds back a verse to spite you, and then recites before you move anyway. It could ignore you until it answers.
-- Is "the least time" counted for one cup, or for the whole game? Here it's one cup, among the poets who haven't answered it.
 - Is 80 by 24 worth two things that don't fit? About one verse in five ends in … while you arrange it, and about two picks in five that are aimed at you aren't shown as "eyeing you" (both are below). Showing them needs a larger window, or something else left out.
 
 ## Rules that must always hold
@@ -22,6 +17,9 @@
 ## Other rules
 - The deck has 85 cards: one for each pair of 14 themes, except for pairs of seasons.
 - The host opens with one of four verses, which scores for nobody. Each poet starts with three cards, and you go first.
+- The linking rule binds whole verses. An image that connects with the image just before it earns points, but doesn't have to.
+- A poet may answer their own verse.
+- A card that's let go from a full hand isn't used. It goes under the deck, and only a card that's recited is gone for good.
 - A hand holds five cards, lies face up, and is kept from one cup to the next.
 - Time is counted afresh for each cup, since everyone waits for it to pass. Breaths that aren't spent are lost.
 - A tie in time goes to the poet who has waited longest. So whoever answers a cup first goes first for the next.
@@ -29,6 +27,8 @@
 - Poets with the same points share the prize.
 - Time passes only by moves, so you can think for as long as you like. Rivals wait while you're on another page.
 - While the window is too small, rivals wait, and you can only quit.
+- Once you've answered a cup, a rival who waits still judges what they leave you by the present chain.
+- Rivals value the cards that they keep, even on the last cup.
 - A rival is shown as "eyeing you" when it has given up a pick that it rates over a point better than the one it made, in order to leave you less. If it answered the cup in that turn, its answer is shown instead.
 - The verse that you're arranging is shown on one row, and ends in … if it's too long. Once it's recited, it's shown whole.
 - If a poem's name is taken, it's saved as poem-42-2.txt, and so on. A game in progress isn't saved.
