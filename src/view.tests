@@ -323,3 +323,13 @@ test "a larger terminal shows all the same rows" {
     expect large.filled_rows() == small.filled_rows()
   }
 }
+
+test "a verse that's too long for one row is shown whole, with its reason" {
+  var player = Player.new(39)
+  screen = player.press("\t")
+  lines = ["last year's empty nest", "the river forgets its bridge", "the night's first firefly"]
+  for line in lines { expect screen.contains(line) }
+  expect screen.contains(
+    "+15 = 9 link Night Water Birds + 4 flow Birds Memory + 2 fresh Summer Memory"
+  )
+}
