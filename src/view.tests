@@ -2,7 +2,9 @@
 
 import io
 import system { FakeDisk }
+import ./cards { Card }
 import ./samples { positions }
+import ./score
 import ./words
 
 with Fs, Disk, FileInfo, FileControl = FakeDisk.new()
@@ -332,4 +334,52 @@ test "a verse that's too long for one row is shown whole, with its reason" {
   expect screen.contains(
     "+15 = 9 link Night Water Birds + 4 flow Birds Memory + 2 fresh Summer Memory"
   )
+}
+
+// The whole screen at 80 by 24 has each line of the verse in order, and its points or its fault.
+fn expect_whole_verse(state: App) {
+  var frame = Frame.new((80, 24))
+  draw(edit frame, state, 0)
+  (screen, poem) = (frame.text(), state.game.chain)
+  expect screen.replace(" /\n", " / ").contains(words.lines_of(state.verse).join(" / "))
+  expect screen.contains(state.notice)
+  if state.verse.is_empty() { return }
+  expect screen.contains(
+    if poem.fault(state.verse) is some(fault) {
+      "{fault}"
+    } else {
+      paint.reason_text(score.reason_for(state.verse, poem.last().cards))
+    }
+  )
+}
+
+// Returns a card for each length that this line of a long verse can have.
+fn one_of_each_length(line: Size) -> List<Card> {
+  Map.of(Card.all, card => (words.lines_of([card; 3])[line].size, card)).values()
+}
+
+test "a verse is shown whole, whatever the lengths of its lines" {
+  state = Player.new(1).state
+  (fives, sevens) = (one_of_each_length(0), one_of_each_length(1))
+  seven = sevens[each(0..sevens.size)]
+  expect_whole_verse(app.arranging(state, [seven]))
+  for other in sevens { expect_whole_verse(app.arranging(state, [seven, other])) }
+  for first in fives {
+    for third in fives {
+      expect_whole_verse(app.arranging(state, [first, seven, third]))
+    }
+  }
+}
+
+test "the longest lines are shown whole, with their reason or refusal, after any key" (seed: u32) {
+  // These have 26, 38 and 27 characters.
+  longest = [Card.racing_clouds, :fishing_boats, :lost_bridge]
+  pressed = "15e xsq".char_list().map(letter => tui.Key.char(letter)) + [:tab, :enter]
+  for position in positions(seed).filter(each => not each.game.is_over()) {
+    for key in pressed {
+      var state = app.arranging(position, longest)
+      keys.press(edit state, key)
+      expect_whole_verse(state)
+    }
+  }
 }
