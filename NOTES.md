@@ -13,6 +13,7 @@
 5. Reaching farther upstream always costs more time, and nobody drafts or recites after their cup has gone by.
 6. Rivals play by my rules, can't see the deck, and consider what their pick leaves me.
 7. Saving a poem writes the chain that we made, and never replaces a file.
+8. At 80 by 24, no word of the verse that I'm arranging is cut off, and nor are its points and reason, or why it can't be recited.
 
 ## Other rules
 - The deck has 85 cards: one for each pair of 14 themes, except for pairs of seasons.
@@ -30,7 +31,6 @@
 - Once you've answered a cup, a rival who waits still judges what they leave you by the present chain.
 - Rivals value the cards that they keep, even on the last cup.
 - A rival is shown as "eyeing you" when it has given up a pick that it rates over a point better than the one it made, in order to leave you less. If it answered the cup in that turn, its answer is shown instead.
-- The verse that you're arranging is shown on one row, and ends in … if it's too long. Once it's recited, it's shown whole.
 - If a poem's name is taken, it's saved as poem-42-2.txt, and so on. A game in progress isn't saved.
 - Esc counts however soon another key follows it, so Alt and a key count as Esc and then that key. Ctrl-H is Backspace.
 - q and n have to be pressed twice to discard a poem that isn't saved. Ctrl-C doesn't ask. n deals the next number.

@@ -109,7 +109,7 @@ table explain(refusal: Refusal) -> Str {
   :hand_full           => "Your hand is full."
   :hand_not_full       => "There's still room in your hand."
   :must_draft          => "Take a card or recite first."
-  :cup_has_arrived     => "The cup is at your bank. Recite, or press x to drink it."
+  :cup_has_arrived     => "The cup has arrived. Recite, or press x to drink it."
   :cup_has_not_arrived => "The cup hasn't reached you yet."
 }
 

@@ -4,7 +4,7 @@ import extra/tui { Frame, Run }
 import ./app { App, Deed, steps_per_breath }
 import ./cards { Theme }
 import ./chain { Chain, Seat, Verse }
-import ./game { breaths_per_cup, cost_of }
+import ./game { breaths_per_cup, cost_of, cups }
 import ./keys { hand_keys }
 import ./link { has_theme }
 import ./paint { run }
@@ -27,14 +27,14 @@ const deed_column = 47
 pub fn draw(edit frame: Frame, state: App, drift: Int) {
   // A tall terminal gets a blank row between the parts.
   gap = Int(frame.rows >= paint.height + 5)
-  draw_chain(edit frame, 1 + gap, state.game.chain)
-  draw_stream(edit frame, 7 + 2 * gap, state, drift)
+  draw_chain(edit frame, gap, state.game.chain)
+  draw_stream(edit frame, 6 + 2 * gap, state, drift)
   for seat in Seat.all {
-    draw_poet(edit frame, 12 + 3 * gap + Int(seat), state, seat, drift)
+    draw_poet(edit frame, 11 + 3 * gap + Int(seat), state, seat, drift)
   }
 
-  draw_hand(edit frame, 16 + 4 * gap, state)
-  draw_your_verse(edit frame, 21 + 5 * gap, state)
+  draw_hand(edit frame, 15 + 4 * gap, state)
+  draw_your_verse(edit frame, 20 + 5 * gap, state)
 }
 
 fn draw_chain(edit frame: Frame, row: Int, poem: Chain) {
@@ -78,11 +78,15 @@ fn draw_water(edit frame: Frame, column: Int, row: Int, cells: Int, drift: Int) 
   }
 }
 
+pub fn cup_and_deal(state: App) -> Text { "Cup {state.game.cup} of {cups} · deal {state.seed}" }
+
 fn draw_stream(edit frame: Frame, row: Int, state: App, drift: Int) {
   current = state.game
   draw_water(edit frame, 0, row, paint.width, drift)
   frame.put(0, row, "near ", paint.water)
   paint.put_right(edit frame, row, " upstream", paint.water)
+  label = "  {cup_and_deal(state)}  "
+  frame.put((paint.width - tui.display_width(label)) / 2, row, label, paint.faint)
   you = current.poet(:you)
   for place, card in current.stream {
     edge = if state.reaching_for == place {
@@ -170,12 +174,18 @@ fn draw_hand(edit frame: Frame, row: Int, state: App) {
 }
 
 // Shows the verse that's being arranged, and under it what it would score or why it can't be
-// recited.
+// recited. A long verse has its last line on a second row, which it shares with any notice.
 fn draw_your_verse(edit frame: Frame, row: Int, state: App) {
   poem = state.game.chain
-  lines = words.lines_of(state.verse).join(" / ")
-  frame.put(0, row, tui.truncate(lines, paint.width), paint.verse)
-  if not state.notice.is_empty() { return }  // The notice takes this row.
+  lines = words.lines_of(state.verse)
+  whole = lines.join(" / ")
+  if whole.size <= paint.width {
+    frame.put(0, row, whole, paint.verse)
+  } else {
+    frame.put(0, row, "{lines[..lines.size - 1].join(" / ")} /", paint.verse)
+    frame.put(0, row + 1, lines[lines.size - 1], paint.verse)
+  }
+
   verdict = if state.verse.is_empty() {
     run("Arrange a verse with the letters on your cards.", paint.faint)
   } else if poem.fault(state.verse) is some(fault) {
@@ -184,5 +194,8 @@ fn draw_your_verse(edit frame: Frame, row: Int, state: App) {
     run(paint.reason_text(score.reason_for(state.verse, poem.last().cards)), paint.open)
   }
 
-  frame.put_row(0, row + 1, [verdict])
+  // Trying to recite a faulty verse makes its fault stand out, and doesn't repeat it.
+  if state.notice == verdict.text { return frame.put(0, row + 2, state.notice, paint.lacquer) }
+  paint.put_right(edit frame, row + 1, state.notice, paint.lacquer)
+  frame.put_row(0, row + 2, [verdict])
 }

@@ -24,7 +24,7 @@ fn themes_of(verse: [Card]) -> List<Theme> {
 }
 
 fn expect_verse(rows: [Text], from: Size, heading: Str, verse: Verse) {
-  shown = rows[1..5].map(row => cells(row, from, from + 40)).filter(line => not line.is_empty())
+  shown = rows[..4].map(row => cells(row, from, from + 40)).filter(line => not line.is_empty())
   expect shown[0] == "{heading} · {verse.signature()}"
   expect shown[1..] == words.lines_of(verse.cards)
 }
@@ -34,19 +34,19 @@ fn expect_chain(rows: [Text], poem: Chain) {
   last = poem.verses[count - 1]
   var stale = List<Theme>()
   if count == 1 {
-    expect cells(rows[1], 0, 40) == "Nothing to leave behind yet"
+    expect cells(rows[0], 0, 40) == "Nothing to leave behind yet"
   } else {
     stale = themes_of(poem.verses[count - 2].cards)
     expect_verse(rows, 0, "Leave behind", poem.verses[count - 2])
-    expect rows[6].trim() == paint.reason_text(poem.reason_at(count - 1))
+    expect rows[5].trim() == paint.reason_text(poem.reason_at(count - 1))
   }
 
-  expect cells(rows[5], 0, 40) == stale.map(theme => theme.title()).join(" ")
+  expect cells(rows[4], 0, 40) == stale.map(theme => theme.title()).join(" ")
   expect_verse(rows, 40, "Link to", last)
   final_image = last.cards[last.cards.size - 1]
   open = themes_of(last.cards).filter(theme => not stale.has(theme))
   marked = open.map(theme => theme.title() + if final_image.has(theme) { "~" } else { "" })
-  expect cells(rows[5], 40, 80) == marked.join(" ")
+  expect cells(rows[4], 40, 80) == marked.join(" ")
 }
 
 fn expect_poet(row: Str, state: App, seat: Seat) {
@@ -66,10 +66,10 @@ fn expect_poet(row: Str, state: App, seat: Seat) {
 
 fn expect_stream(rows: [Text], state: App) {
   you = state.game.poet(:you)
-  expect on_cards(rows[9]) == state.game.stream.map(card => card.title())
-  for place, note in on_cards(rows[11]) {
+  expect on_cards(rows[8]) == state.game.stream.map(card => card.title())
+  for place, note in on_cards(rows[10]) {
     is_too_far = not you.has_answered and you.spent + place >= 6
-    expect on_cards(rows[8])[place].starts_with("{place + 1}") == not is_too_far
+    expect on_cards(rows[7])[place].starts_with("{place + 1}") == not is_too_far
     expect note
       == if state.reaching_for == place {
         "taking"
@@ -92,11 +92,11 @@ fn expect_prompt(row: Str, state: App) {
 
 fn expect_hand(rows: [Text], state: App) {
   hand = state.game.poet(:you).hand
-  expect on_cards(rows[18]) == hand.map(card => card.title())
+  expect on_cards(rows[17]) == hand.map(card => card.title())
   for slot, card in hand {
-    expect on_cards(rows[17])[slot][0] == "abcde"[slot]
+    expect on_cards(rows[16])[slot][0] == "abcde"[slot]
     note = if state.verse.find(card) is some(at) { "line {at + 1}" } else { "" }
-    expect on_cards(rows[20])[slot] == note
+    expect on_cards(rows[19])[slot] == note
   }
 
   if not state.verse.is_empty() {
@@ -110,8 +110,8 @@ test "all through a game, the garden fits the screen and agrees with the game" (
     rows = rows_of((edit frame) => draw(edit frame, state, 0))
     expect_chain(rows, state.game.chain)
     expect_stream(rows, state)
-    for seat in Seat.all { expect_poet(rows[12 + Int(seat)], state, seat) }
-    expect_prompt(rows[16], state)
+    for seat in Seat.all { expect_poet(rows[11 + Int(seat)], state, seat) }
+    expect_prompt(rows[15], state)
     expect_hand(rows, state)
   }
 }
@@ -128,8 +128,8 @@ test "every line of every card fits in its half of the screen" {
 test "the longest list of themes to leave behind stays clear of those to link to" {
   var poem = Chain.new([:exile, :ginkgo_leaves, :fishing_boats])
   poem.add(:you, [:heron])
-  rows = rows_of((edit frame) => draw_chain(edit frame, 1, poem))
-  expect rows[5] == "Autumn Night Water Travel Temple Memory Birds~"
+  rows = rows_of((edit frame) => draw_chain(edit frame, 0, poem))
+  expect rows[4] == "Autumn Night Water Travel Temple Memory Birds~"
 }
 
 test "gold marks whose turn it is, and red a cup that's about to arrive" (seed: u32) {

@@ -2,7 +2,6 @@
 import extra/term_ui as ui
 import extra/tui { Frame }
 import ./app { App }
-import ./game
 import ./garden
 import ./guide
 import ./keys
@@ -61,9 +60,6 @@ fn pace_rivals(edit state: App) {
 // Centers the page in a large terminal.
 fn draw(edit frame: Frame, state: App, drift: Int) {
   var page = Frame.new((paint.width, if frame.rows >= max_rows { max_rows } else { paint.height }))
-  page.put(0, 0, "Before the Cup Arrives", paint.strong)
-  heading = "Cup {state.game.cup} of {game.cups} · deal {state.seed}"
-  paint.put_right(edit page, 0, heading, paint.faint)
   match state.page {
     :garden => garden.draw(edit page, state, drift)
     :poem => reading.draw(edit page, state)
@@ -71,7 +67,13 @@ fn draw(edit frame: Frame, state: App, drift: Int) {
     :rules => guide.draw_rules(edit page)
   }
 
-  page.put(0, page.rows - 2, state.notice, paint.lacquer)
+  // The garden needs these two rows for itself.
+  if state.page is not :garden {
+    page.put(0, 0, "Before the Cup Arrives", paint.strong)
+    paint.put_right(edit page, 0, garden.cup_and_deal(state), paint.faint)
+    page.put(0, page.rows - 2, state.notice, paint.lacquer)
+  }
+
   paint.key_help(edit page, keys.help(state))
   frame.put_frame((frame.columns - page.columns) / 2, (frame.rows - page.rows) / 2, page)
 }

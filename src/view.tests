@@ -3,6 +3,7 @@
 import io
 import system { FakeDisk }
 import ./cards { Card }
+import ./game
 import ./samples { positions }
 import ./score
 import ./words
@@ -375,11 +376,11 @@ test "the longest lines are shown whole, with their reason or refusal, after any
   // These have 26, 38 and 27 characters.
   longest = [Card.racing_clouds, :fishing_boats, :lost_bridge]
   pressed = "15e xsq".char_list().map(letter => tui.Key.char(letter)) + [:tab, :enter]
-  for position in positions(seed).filter(each => not each.game.is_over()) {
+  for position in positions(seed) {
     for key in pressed {
       var state = app.arranging(position, longest)
       keys.press(edit state, key)
-      expect_whole_verse(state)
+      if not state.game.is_over() { expect_whole_verse(state) }
     }
   }
 }
