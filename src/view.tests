@@ -3,6 +3,7 @@
 import io
 import system { FakeDisk }
 import ./cards { Card }
+import ./chain { Seat }
 import ./game
 import ./samples { positions }
 import ./score
@@ -383,4 +384,16 @@ test "the longest lines are shown whole, with their reason or refusal, after any
       if not state.game.is_over() { expect_whole_verse(state) }
     }
   }
+}
+
+test "Shonagon recites the verse that she holds when her cup arrives" {
+  var player = Player.new(85)
+  for typed in ["1 ", "1 ", "1a ", "1a ", "1a "] {
+    _ = player.press(typed)
+    player.hurry_rivals()
+  }
+
+  expect player.screen().contains("took Dewy sandals, recited +11")
+  expect Seat.all.map(seat => player.state.game.chain.points_of(seat)) == [0, 15, 12, 11]
+  expect player.state.game.poet(:shonagon).cups_drunk == 0
 }
