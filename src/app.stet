@@ -200,6 +200,8 @@ pub fn App.wait(edit self) {
 }
 
 pub fn App.drink(edit self) {
+  claim before Game.drink(_, seat) { seat == :you }
+
   took = @just_took()
   @game.drink(:you) catch e { return @refuse(e) }
   @record(:you, Deed { took, outcome: :drank })

@@ -13,6 +13,12 @@ pub spec fn is_drawn_from(verse: [Card], hand: [Card]) -> Bool {
     and (verse.size < 3 or (hand.has(verse[2]) and verse[2] != verse[0] and verse[2] != verse[1]))
 }
 
+pub spec fn makes_a_verse(cards: [Card], last: [Card], before: [Card]) -> Bool {
+  any verse: List<Card> {
+    is_drawn_from(verse, cards) and is_allowed(verse, last, before)
+  }
+}
+
 // Returns the verse that scores most, or none if the cards make no verse. Of equals it's the
 // shortest, which leaves the most in hand.
 pub fn best(hand: [Card], last: [Card], before: [Card]) -> Arrangement? {

@@ -7,7 +7,9 @@ import screen_io { ScreenIo }
 import terminal
 import extra/term_ui as ui
 import ./app { App }
+import ./game { Game }
 import ./poem_file
+import ./rival
 import ./view
 
 // No file is ever replaced or removed.
@@ -16,6 +18,9 @@ claim never uses files except [io.save_new]
 // So that App.save's claims cover every file that's written.
 claim never uses io.save_new except [poem_file.save]
 claim never uses poem_file.save except [App.save]
+
+// So that take_turn's claims cover every cup that a rival drinks.
+claim never uses Game.drink except [App.drink, rival.take_turn]
 
 // Before the Cup Arrives: a card drafting game of linked verse.
 data Options {

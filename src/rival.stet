@@ -1,6 +1,6 @@
 // How the computer poets choose. A rival tries each pick and each way to end the turn, and weighs
 // what it gains against the best verse that it leaves the player.
-import ./arrange { is_drawn_from }
+import ./arrange { is_drawn_from, makes_a_verse }
 import ./cards { Card }
 import ./chain { Seat }
 import ./game { Game, breaths_per_cup, cost_of, cups, hand_limit, has_no_repeats, holds_all }
@@ -101,6 +101,11 @@ pub fn take_turn(edit state: Game, seat: Seat) -> Plan {
   claim state.answers_of(seat) == (old state).answers_of(seat) + 1
     or state.poet(seat).spent > (old state).poet(seat).spent
   claim if plan_for(old state, seat) returns planned { result == planned }
+
+  // No rival drinks a cup while their hand makes a verse.
+  claim if state.poet(seat).cups_drunk != (old state).poet(seat).cups_drunk {
+    not makes_a_verse(state.poet(seat).hand, state.chain.last().cards, state.chain.before_last())
+  }
 
   plan = plan_for(state, seat)
   carry_out(edit state, seat, plan) catch e { panic("a rival broke the rules: {e}") }

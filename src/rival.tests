@@ -195,3 +195,15 @@ test "a rival's turn only gives up a better plan in order to leave you less" {
 
   expect times_aimed > 0
 }
+
+test "a rival who drinks had no verse, even counting the card that it let go" (seed: u32) {
+  var state = Game.new(seed)
+  while state.turn() is some(seat) {
+    hand = copy state.poet(seat).hand
+    plan = take_turn(edit state, seat)
+    if plan.ending is :drink and plan.pick is some(pick) {
+      poem = state.chain
+      expect arrange.best(hand + [pick.card], poem.last().cards, poem.before_last()) is none
+    }
+  }
+}
