@@ -2,7 +2,6 @@
 
 ## Open questions
 - What should happen when no card that's left can link? A verse has to leave a fresh theme, but every card with that theme may be recited already, or look back. Here play goes on, and everyone drinks each remaining cup. It happened in 8 of 3,000 computer games. The game could end there instead, or the host could open again.
-- May a poet drink while they hold a verse? Here they may, and Shonagon does so about once in seven games, to leave you less. She could be made to recite.
 - Is 80 by 24 worth two things that don't fit? About one verse in five ends in … while you arrange it, and about two picks in five that are aimed at you aren't shown as "eyeing you" (both are below). Showing them needs a larger window, or something else left out.
 
 ## Rules that must always hold
@@ -14,6 +13,7 @@
 6. Rivals play by my rules, can't see the deck, and consider what their pick leaves me.
 7. Saving a poem writes the chain that we made, and never replaces a file.
 8. At 80 by 24, no word of the verse that I'm arranging is cut off, and nor are its points and reason, or why it can't be recited.
+9. No rival drinks a cup while their hand makes a verse. I may.
 
 ## Other rules
 - The deck has 85 cards: one for each pair of 14 themes, except for pairs of seasons.

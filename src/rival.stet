@@ -90,6 +90,11 @@ pub proof fn rivals_cannot_see_the_deck(one: Game, other: Game, seat: Seat) {
   claim if plan_for(one, seat) returns plan and plan_for(other, seat) returns same { plan == same }
 }
 
+spec fn only_drank_without_a_verse(seat: Seat, was: Game, now: Game) -> Bool {
+  now.poet(seat).cups_drunk == was.poet(seat).cups_drunk
+    or not makes_a_verse(now.poet(seat).hand, now.chain.last().cards, now.chain.before_last())
+}
+
 // Plays a whole turn for `seat`, and returns what was done.
 pub fn take_turn(edit state: Game, seat: Seat) -> Plan {
   proved require state.turn() == seat and state.drafter is none
@@ -101,11 +106,7 @@ pub fn take_turn(edit state: Game, seat: Seat) -> Plan {
   claim state.answers_of(seat) == (old state).answers_of(seat) + 1
     or state.poet(seat).spent > (old state).poet(seat).spent
   claim if plan_for(old state, seat) returns planned { result == planned }
-
-  // No rival drinks a cup while their hand makes a verse.
-  claim if state.poet(seat).cups_drunk != (old state).poet(seat).cups_drunk {
-    not makes_a_verse(state.poet(seat).hand, state.chain.last().cards, state.chain.before_last())
-  }
+  claim only_drank_without_a_verse(seat, old state, state)
 
   plan = plan_for(state, seat)
   carry_out(edit state, seat, plan) catch e { panic("a rival broke the rules: {e}") }
@@ -130,13 +131,19 @@ spec fn Sight.holds_after(self, pick: Pick?, card: Card) -> Bool {
   }
 }
 
+spec fn Sight.can_recite_after(self, pick: Pick?, verse: [Card]) -> Bool {
+  is_allowed(verse, @last, @before)
+    and is_drawn_from(verse, verse)
+    and every card in verse { @holds_after(pick, card) }
+}
+
 spec fn Sight.allows(self, plan: Plan) -> Bool {
   (if plan.pick is some(pick) { @allows_pick(pick) } else { true }) and match plan.ending {
-    :recite(verse) => is_allowed(verse, @last, @before)
-      and is_drawn_from(verse, verse)
-      and every card in verse { @holds_after(plan.pick, card) }
+    :recite(verse) => @can_recite_after(plan.pick, verse)
     :wait => plan.pick is some(pick) and pick.place + 1 < @breaths
-    :drink => plan.pick is some(pick) and pick.place + 1 == @breaths
+    :drink => plan.pick is some(pick)
+      and pick.place + 1 == @breaths
+      and every verse: List<Card> { not @can_recite_after(pick, verse) }
   }
 }
 
@@ -148,8 +155,13 @@ fn carry_out(edit state: Game, seat: Seat, plan: Plan) {
   proved require state.turn() == seat and state.drafter is none
   proved require sight_of(state, seat).allows(plan)
   claim succeeds and state.drafter is none
+  claim only_drank_without_a_verse(seat, old state, state)
 
+  spec sight = sight_of(state, seat)
   if plan.pick is some(pick) { state.draft(seat, pick.place, pick.released) }
+  prove every card in state.poet(seat).hand { sight.holds_after(plan.pick, card) }
+  prove plan.ending is not :drink
+    or not makes_a_verse(state.poet(seat).hand, sight.last, sight.before)
   proof if plan.ending is :recite(verse) { drawn_cards_are_held(verse, state.poet(seat).hand) }
   match plan.ending {
     :recite(verse) => state.recite(seat, verse)
@@ -183,7 +195,17 @@ fn candidates(sight: Sight, temper: Temper) -> List<Candidate> {
     if cost_of(place) > sight.breaths { break }
     pick = Pick { place, card, released: spare_card(sight, card) }
     after = sight.after(pick)
-    if recital(after, pick) is some(verse) { found.push(verse) }
+    if recital(after, pick) is some(verse) {
+      found.push(verse)
+      if after.breaths == 0 { continue }  // A rival only drinks when it has no verse.
+    }
+
+    prove every held: Card { sight.holds_after(pick, held) == after.hand.has(held) }
+    prove every verse: List<Card> {
+      if sight.can_recite_after(pick, verse) { is_drawn_from(verse, after.hand) }
+    }
+
+    prove if after.breaths == 0 { sight.allows(Plan { pick, ending: :drink }) }
     (ending, worth) = if after.breaths == 0 {
       (Ending.drink, 0.0)
     } else {
@@ -202,6 +224,7 @@ fn candidates(sight: Sight, temper: Temper) -> List<Candidate> {
 
 fn recital(sight: Sight, pick: Pick?) -> Candidate? {
   proved require sight.hand.size <= hand_limit + 1
+  claim result is not none or not makes_a_verse(sight.hand, sight.last, sight.before)
   claim if result is some(found) {
     found.plan.pick == pick
       and found.plan.ending is :recite(cards)
