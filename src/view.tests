@@ -397,3 +397,18 @@ test "Shonagon recites the verse that she holds when her cup arrives" {
   expect Seat.all.map(seat => player.state.game.chain.points_of(seat)) == [0, 15, 12, 11]
   expect player.state.game.poet(:shonagon).cups_drunk == 0
 }
+
+fn Player.row_of(edit self, seat: Seat) -> Text {
+  screen = @screen()
+  screen.lines().first_where(line => samples.cells(line, 2, 10) == seat.title)
+    else panic("{seat.title} has no row")
+}
+
+test "a rival who aims at you and recites is shown to have done both" {
+  var player = Player.new(13)
+  _ = player.press("1 ")
+  player.hurry_rivals()
+  expect player.row_of(:komachi).ends_with("took Inn rooster, recited +14")
+  expect player.row_of(:narihira).ends_with("took Well bucket")
+  expect player.row_of(:shonagon).ends_with("took Torn screen, recited +11, eyeing you")
+}
