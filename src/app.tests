@@ -3,6 +3,8 @@ import ./samples { positions }
 // Returns the state with this verse arranged, wherever its cards really are.
 pub fn arranging(state: App, verse: [Card]) -> App { App { ..state, verse: copy verse } }
 
+pub fn with_every_deed(state: App, deed: Deed) -> App { App { ..state, deeds: [deed; 4] } }
+
 test "a poet's deed says what they really took, and what they really scored" (seed: u32) {
   all = positions(seed)
   var took: Card? = none

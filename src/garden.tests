@@ -19,6 +19,20 @@ test "whatever a poet did, with whichever card, it fits on their row" {
   }
 }
 
+test "a poet's row tells every part of any deed" {
+  (outcome, answer) = each((app.Outcome.waited, ""), (:recited(18), "+18"), (:drank, "drank"))
+  is_aimed_at_you = each(false, true)
+  dealt = App.new(1)
+  for at in 0..=Card.all.size {
+    took = Card.all.get(at)  // The last is none.
+    state = app.with_every_deed(dealt, Deed { took, outcome, is_aimed_at_you })
+    row = rows_of((edit frame) => draw_poet(edit frame, 0, state, :shonagon, 0))[0]
+    expect row.contains("eyeing you") == is_aimed_at_you
+    expect row.contains(answer) and row.contains("6 breaths") and row.contains(cup_picture)
+    if took is some(card) { expect row.contains(card.title()) }
+  }
+}
+
 fn themes_of(verse: [Card]) -> List<Theme> {
   Theme.all.filter(theme => verse.any(card => card.has(theme)))
 }
