@@ -2,7 +2,6 @@
 
 ## Open questions
 - What should happen when no card that's left can link? A verse has to leave a fresh theme, but every card with that theme may be recited already, or look back. Here play goes on, and everyone drinks each remaining cup. It happened in 8 of 3,000 computer games. The game could end there instead, or the host could open again.
-- Is 80 by 24 worth two things that don't fit? About one verse in five ends in … while you arrange it, and about two picks in five that are aimed at you aren't shown as "eyeing you" (both are below). Showing them needs a larger window, or something else left out.
 
 ## Rules that must always hold
 1. Every verse in the poem shares a theme with the verse before it, and none with the verse before that.
@@ -30,7 +29,7 @@
 - While the window is too small, rivals wait, and you can only quit.
 - Once you've answered a cup, a rival who waits still judges what they leave you by the present chain.
 - Rivals value the cards that they keep, even on the last cup.
-- A rival is shown as "eyeing you" when it has given up a pick that it rates over a point better than the one it made, in order to leave you less. If it answered the cup in that turn, its answer is shown instead.
+- A rival is shown as "eyeing you" when it has given up a pick that it rates over a point better than the one it made, in order to leave you less. That includes reciting without taking a card.
 - If a poem's name is taken, it's saved as poem-42-2.txt, and so on. A game in progress isn't saved.
 - Esc counts however soon another key follows it, so Alt and a key count as Esc and then that key. Ctrl-H is Backspace.
 - q and n have to be pressed twice to discard a poem that isn't saved. Ctrl-C doesn't ask. n deals the next number.

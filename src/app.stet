@@ -9,7 +9,6 @@ import ./rival
 import ./score { points_by_the_rules }
 
 pub const verses_per_page = 4
-pub const steps_per_breath = 3
 
 pub type Page = garden | poem | rivals | rules
 
@@ -31,7 +30,7 @@ pub type App {
   // Whether the latest move was a verse, which takes a moment to read.
   pub readonly has_new_verse: Bool = false,
   // How far each poet's cup is drawn from them. It drifts to where the game has it.
-  pub readonly cup_steps: [Int; 4] = [breaths_per_cup * steps_per_breath; 4],
+  pub readonly cup_steps: [Int; 4] = [breaths_per_cup; 4],
   pub readonly saved_as: Text? = none,
   // Why the latest key was refused.
   pub notice: Text = "",
@@ -62,18 +61,14 @@ pub fn App.scroll(edit self, verses: Int) {
 
 fn App.last_scroll(self) -> Size { max(@game.chain.verses.size - verses_per_page, 0) }
 
-fn App.true_cup_steps(self, seat: Seat) -> Int {
-  @game.poet(seat).breaths_left() * steps_per_breath
-}
-
 pub fn App.are_cups_adrift(self) -> Bool {
-  Seat.all.any(seat => @cup_steps[Int(seat)] != @true_cup_steps(seat))
+  Seat.all.any(seat => @cup_steps[Int(seat)] != @game.poet(seat).breaths_left())
 }
 
 // A cup drifts downstream a step at a time, and a new one appears upstream at once.
 pub fn App.drift_cups(edit self) {
   for seat in Seat.all {
-    @cup_steps[Int(seat)] = max(@cup_steps[Int(seat)] - 1, @true_cup_steps(seat))
+    @cup_steps[Int(seat)] = max(@cup_steps[Int(seat)] - 1, @game.poet(seat).breaths_left())
   }
 }
 

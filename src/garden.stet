@@ -1,7 +1,7 @@
 // The main screen. From the top, it has the last two verses, the stream, the four poets with their
 // cups, and the player's hand.
 import extra/tui { Frame, Run }
-import ./app { App, Deed, steps_per_breath }
+import ./app { App, Deed }
 import ./cards { Theme }
 import ./chain { Chain, Seat, Verse }
 import ./game { breaths_per_cup, cost_of, cups }
@@ -20,8 +20,8 @@ const link_column = 40
 // Where the parts of a poet's row begin. The longest deed ends at the edge of the screen.
 const score_column = 10
 const lane_column = 14
-const breaths_column = 36
-const deed_column = 47
+const breaths_column = 24
+const deed_column = 35
 
 // The ripples have moved `drift` cells downstream.
 pub fn draw(edit frame: Frame, state: App, drift: Int) {
@@ -110,13 +110,7 @@ fn draw_poet(edit frame: Frame, row: Int, state: App, seat: Seat, drift: Int) {
   name = "{if is_up { "▸" } else { " " }} {seat.title}"
   frame.put(0, row, name, if is_up { paint.gold } else { paint.plain })
   frame.put(score_column, row, "{state.game.chain.points_of(seat)}".pad_start(3), paint.strong)
-  draw_water(
-    edit frame,
-    lane_column,
-    row,
-    breaths_per_cup * steps_per_breath + cup_picture.size,
-    drift,
-  )
+  draw_water(edit frame, lane_column, row, breaths_per_cup + cup_picture.size, drift)
   if poet.has_answered {
     frame.put(breaths_column, row, "answered", paint.faint)
   } else {
@@ -129,13 +123,16 @@ fn draw_poet(edit frame: Frame, row: Int, state: App, seat: Seat, drift: Int) {
 }
 
 fn describe(deed: Deed) -> Text {
-  taking = if deed.took is some(card) { "took {card.title()}" } else { "" }
-  joined = if taking.is_empty() { "" } else { "{taking}, " }
+  var parts = List<Text>()
+  if deed.took is some(card) { parts.push("took {card.title()}") }
   match deed.outcome {
-    :recited(points) => "{joined}recited +{points}"
-    :drank => "{joined}drank the cup"
-    :waited => if deed.is_aimed_at_you { "{joined}eyeing you" } else { taking }
+    :recited(points) => parts.push("recited +{points}")
+    :drank => parts.push("drank the cup")
+    :waited => {}
   }
+
+  if deed.is_aimed_at_you { parts.push("eyeing you") }
+  parts.join(", ")
 }
 
 fn prompt(state: App) -> Text {

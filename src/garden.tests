@@ -68,13 +68,13 @@ fn expect_poet(row: Str, state: App, seat: Seat) {
   marker = if state.game.turn() == seat { "▸ " } else { "" }
   expect cells(row, 0, 11) == "{marker}{seat.title}"
   expect cells(row, 11, 14).to_int() == state.game.chain.points_of(seat)
-  expect cells(row, 47, 80) == describe(state.deeds[Int(seat)])
+  expect cells(row, 35, 80) == describe(state.deeds[Int(seat)])
   if poet.has_answered {
-    expect cells(row, 35, 47) == "answered" and not row.contains(`\_/`)
+    expect cells(row, 23, 35) == "answered" and not row.contains(`\_/`)
   } else {
     left = 6 - poet.spent
-    expect cells(row, 35, 47) == left.with_noun("breath", "breaths")
-    expect cells(row, 14 + 3 * left, 17 + 3 * left) == `\_/`
+    expect cells(row, 23, 35) == left.with_noun("breath", "breaths")
+    expect cells(row, 14 + left, 17 + left) == `\_/`
   }
 }
 

@@ -10,7 +10,7 @@ pub fn positions(seed: u32) -> List<App> {
   var found: List<App> = [state]
   while not state.game.is_over() {
     step(edit state, edit rng)
-    for _ in 0..18 { state.drift_cups() }
+    for _ in 0..6 { state.drift_cups() }
     found.push(state)
     if found.size > 1000 { panic("the game doesn't end") }
   }

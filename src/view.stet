@@ -15,7 +15,7 @@ const rival_pause = 900ms
 const reading_pause = 1500ms
 
 const ripple_step = 600ms
-const cup_step = 50ms
+const cup_step = 150ms
 
 // This runs again after every key or timer, so it changes the state only inside a handler.
 pub fn show(edit state: App) {

@@ -82,10 +82,10 @@ test "a window that's too small says so" {
 test "reaching upstream brings the cup closer" {
   var player = Player.new(1)
   _ = player.press("3")
-  for _ in 0..12 { _ = player.let_pass(cup_step) }
+  for _ in 0..4 { _ = player.let_pass(cup_step) }
   screen = player.screen()
   lane = screen.lines().first_where(line => line.starts_with("▸ You")) else panic("no lane")
-  expect lane.char_list().find('\\') == 23 and lane.contains("3 breaths  took Snow tracks")
+  expect lane.char_list().find('\\') == 17 and lane.contains("3 breaths  took Snow tracks")
   expect screen.count("too far") == 2
   expect player.press("1").contains("You've taken your card for this turn.")
 }
