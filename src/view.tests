@@ -412,3 +412,11 @@ test "a rival who aims at you and recites is shown to have done both" {
   expect player.row_of(:narihira).ends_with("took Well bucket")
   expect player.row_of(:shonagon).ends_with("took Torn screen, recited +11, eyeing you")
 }
+
+test "after the end, the garden says who won, and doesn't ask for a verse" {
+  var player = Player.new(1)
+  player.play_to_the_end()
+  expect player.screen().contains("Shonagon 49 · Komachi 43 · You 28 · Narihira 25")
+  screen = player.press("\x1b")
+  expect screen.contains("Shonagon takes the prize.") and not screen.contains("Arrange a verse")
+}
