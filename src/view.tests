@@ -420,3 +420,36 @@ test "after the end, the garden says who won, and doesn't ask for a verse" {
   screen = player.press("\x1b")
   expect screen.contains("Shonagon takes the prize.") and not screen.contains("Arrange a verse")
 }
+
+// Leaves a finished poem by Esc.
+fn Player.expect_finished_garden(edit self) {
+  winner = samples.cells(@screen().lines()[1], 0, 30)
+  screen = @press("\x1b")
+  expect @state.page == :garden and winner.contains("the prize")
+
+  // Nothing comes between the hand and the list of keys but who won.
+  rows = screen.lines()
+  expect rows[20..23].join("") == winner
+  expect rows[23] == "s save the poem  n new game  p poem  r rivals  ? rules  q quit"
+  for invitation in ["▸", "Take", "Recite", "Link to", "Leave behind"] {
+    expect not screen.contains(invitation)
+  }
+
+  // No card has a key, a price or a place in a verse.
+  for row in rows.filter(each => each.starts_with("╭") or each.starts_with("╰")) {
+    for edge in samples.on_cards(row) { expect edge is "" | "links" | "avoid" }
+  }
+}
+
+test "however a game ends, the garden says who won, and invites no move" (seed: u32) {
+  all = positions(seed)
+  var player = Player { state: all[all.size - 1], session: ui.Session.new((80, 24)) }
+
+  // If a rival ends the game, it interrupts a verse that you're arranging.
+  if all[all.size - 2].rival_to_move() is not none {
+    player.state = all[all.size - 2]
+    _ = player.press("ab ")
+  }
+
+  player.expect_finished_garden()
+}
