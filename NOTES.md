@@ -25,6 +25,7 @@
 - A tie in time goes to the poet who has waited longest. So whoever answers a cup first goes first for the next.
 - You can't reach for a card that costs more breaths than you have. If you spend your last breath, you have to recite or drink in that turn, and you can't drink any sooner.
 - Poets with the same points share the prize.
+- After the end, the garden says who won, and invites no move. Its cards have no keys or prices, and a verse that you were arranging is put away.
 - Time passes only by moves, so you can think for as long as you like. Rivals wait while you're on another page.
 - While the window is too small, rivals wait, and you can only quit.
 - Once you've answered a cup, a rival who waits still judges what they leave you by the present chain.

@@ -223,7 +223,10 @@ fn App.record(edit self, seat: Seat, deed: Deed) {
   @deeds[Int(seat)] = deed
   @has_new_verse = deed.outcome is :recited(_)
   @notice.clear()
-  if @game.is_over() { @toggle(:poem) }
+  if @game.is_over() {
+    @verse.clear()
+    @toggle(:poem)
+  }
 }
 
 fn App.refuse(edit self, refusal: Refusal) { @notice = explain(refusal) }

@@ -8,6 +8,7 @@ import ./game { breaths_per_cup, cost_of, cups }
 import ./keys { hand_keys }
 import ./link { has_theme }
 import ./paint { run }
+import ./reading
 import ./score
 import ./words
 
@@ -27,7 +28,7 @@ const deed_column = 35
 pub fn draw(edit frame: Frame, state: App, drift: Int) {
   // A tall terminal gets a blank row between the parts.
   gap = Int(frame.rows >= paint.height + 5)
-  draw_chain(edit frame, gap, state.game.chain)
+  draw_chain(edit frame, gap, state.game.chain, state.game.is_over())
   draw_stream(edit frame, 6 + 2 * gap, state, drift)
   for seat in Seat.all {
     draw_poet(edit frame, 11 + 3 * gap + Int(seat), state, seat, drift)
@@ -37,18 +38,24 @@ pub fn draw(edit frame: Frame, state: App, drift: Int) {
   draw_your_verse(edit frame, 20 + 5 * gap, state)
 }
 
-fn draw_chain(edit frame: Frame, row: Int, poem: Chain) {
+fn draw_chain(edit frame: Frame, row: Int, poem: Chain, is_finished: Bool = false) {
+  (older, newer) = if is_finished {
+    ("Before last", "Last verse")
+  } else {
+    ("Leave behind", "Link to")
+  }
+
   count = poem.verses.size
   if count == 1 {
     frame.put(0, row, "Nothing to leave behind yet", paint.faint)
   } else {
-    draw_verse(edit frame, 0, row, run("Leave behind", paint.lacquer), poem.verses[count - 2])
+    draw_verse(edit frame, 0, row, run(older, paint.lacquer), poem.verses[count - 2])
     stale = Theme.all.filter(theme => has_theme(poem.before_last(), theme))
     frame.put(0, row + 4, stale.map(theme => theme.title()).join(" "), paint.stale)
     paint.put_right(edit frame, row + 5, paint.reason_text(poem.reason_at(count - 1)), paint.faint)
   }
 
-  draw_verse(edit frame, link_column, row, run("Link to", paint.open), poem.last())
+  draw_verse(edit frame, link_column, row, run(newer, paint.open), poem.last())
   frame.put(link_column, row + 4, open_themes(poem), paint.open)
 }
 
@@ -89,7 +96,9 @@ fn draw_stream(edit frame: Frame, row: Int, state: App, drift: Int) {
   frame.put((paint.width - tui.display_width(label)) / 2, row, label, paint.faint)
   you = current.poet(:you)
   for place, card in current.stream {
-    edge = if state.reaching_for == place {
+    edge = if current.is_over() {
+      paint.Edge {}
+    } else if state.reaching_for == place {
       paint.Edge { key: "{place + 1}", note: "taking", style: paint.gold }
     } else if you.has_answered or you.can_reach(place) {
       paint.Edge { key: "{place + 1}", note: breaths(cost_of(place)), style: paint.water }
@@ -160,7 +169,9 @@ fn draw_hand(edit frame: Frame, row: Int, state: App) {
   )
   for slot, card in state.game.poet(:you).hand {
     key = hand_keys[slot..slot + 1]
-    edge = if state.verse.find(card) is some(at) {
+    edge = if state.game.is_over() {
+      paint.Edge {}
+    } else if state.verse.find(card) is some(at) {
       paint.Edge { key, note: "line {at + 1}", style: paint.gold }
     } else {
       paint.Edge { key }
@@ -171,7 +182,8 @@ fn draw_hand(edit frame: Frame, row: Int, state: App) {
 }
 
 // Shows the verse that's being arranged, and under it what it would score or why it can't be
-// recited. A long verse has its last line on a second row, which it shares with any notice.
+// recited, or at the end who won. A long verse has its last line on a second row, which it shares
+// with any notice.
 fn draw_your_verse(edit frame: Frame, row: Int, state: App) {
   poem = state.game.chain
   lines = words.lines_of(state.verse)
@@ -183,7 +195,9 @@ fn draw_your_verse(edit frame: Frame, row: Int, state: App) {
     frame.put(0, row + 1, lines[lines.size - 1], paint.verse)
   }
 
-  verdict = if state.verse.is_empty() {
+  verdict = if state.game.is_over() {
+    run(reading.outcome(poem.leaders()), paint.gold)
+  } else if state.verse.is_empty() {
     run("Arrange a verse with the letters on your cards.", paint.faint)
   } else if poem.fault(state.verse) is some(fault) {
     run("{fault}", paint.stale)

@@ -43,7 +43,7 @@ fn expect_verse(rows: [Text], from: Size, heading: Str, verse: Verse) {
   expect shown[1..] == words.lines_of(verse.cards)
 }
 
-fn expect_chain(rows: [Text], poem: Chain) {
+fn expect_chain(rows: [Text], poem: Chain, is_over: Bool) {
   count = poem.verses.size
   last = poem.verses[count - 1]
   var stale = List<Theme>()
@@ -51,12 +51,17 @@ fn expect_chain(rows: [Text], poem: Chain) {
     expect cells(rows[0], 0, 40) == "Nothing to leave behind yet"
   } else {
     stale = themes_of(poem.verses[count - 2].cards)
-    expect_verse(rows, 0, "Leave behind", poem.verses[count - 2])
+    expect_verse(
+      rows,
+      0,
+      if is_over { "Before last" } else { "Leave behind" },
+      poem.verses[count - 2],
+    )
     expect rows[5].trim() == paint.reason_text(poem.reason_at(count - 1))
   }
 
   expect cells(rows[4], 0, 40) == stale.map(theme => theme.title()).join(" ")
-  expect_verse(rows, 40, "Link to", last)
+  expect_verse(rows, 40, if is_over { "Last verse" } else { "Link to" }, last)
   final_image = last.cards[last.cards.size - 1]
   open = themes_of(last.cards).filter(theme => not stale.has(theme))
   marked = open.map(theme => theme.title() + if final_image.has(theme) { "~" } else { "" })
@@ -81,6 +86,7 @@ fn expect_poet(row: Str, state: App, seat: Seat) {
 fn expect_stream(rows: [Text], state: App) {
   you = state.game.poet(:you)
   expect on_cards(rows[8]) == state.game.stream.map(card => card.title())
+  if state.game.is_over() { return }
   for place, note in on_cards(rows[10]) {
     is_too_far = not you.has_answered and you.spent + place >= 6
     expect on_cards(rows[7])[place].starts_with("{place + 1}") == not is_too_far
@@ -107,6 +113,7 @@ fn expect_prompt(row: Str, state: App) {
 fn expect_hand(rows: [Text], state: App) {
   hand = state.game.poet(:you).hand
   expect on_cards(rows[17]) == hand.map(card => card.title())
+  if state.game.is_over() { return }
   for slot, card in hand {
     expect on_cards(rows[16])[slot][0] == "abcde"[slot]
     note = if state.verse.find(card) is some(at) { "line {at + 1}" } else { "" }
@@ -122,7 +129,7 @@ fn expect_hand(rows: [Text], state: App) {
 test "all through a game, the garden fits the screen and agrees with the game" (seed: u32) {
   for state in positions(seed) {
     rows = rows_of((edit frame) => draw(edit frame, state, 0))
-    expect_chain(rows, state.game.chain)
+    expect_chain(rows, state.game.chain, state.game.is_over())
     expect_stream(rows, state)
     for seat in Seat.all { expect_poet(rows[11 + Int(seat)], state, seat) }
     expect_prompt(rows[15], state)

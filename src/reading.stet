@@ -39,7 +39,7 @@ fn draw_verse(edit frame: Frame, row: Int, poem: Chain, at: Size) -> Int {
   row + lines.size + 1
 }
 
-fn outcome(leaders: [Seat]) -> Text {
+pub fn outcome(leaders: [Seat]) -> Text {
   match leaders {
     [:you] => "You take the prize!"
     [winner] => "{winner.title} takes the prize."
