@@ -1,3 +1,4 @@
+import arrays
 import ./cards { Theme }
 import ./link
 
@@ -180,4 +181,44 @@ test "the deck is shuffled, so that any card can be dealt to you" {
   var dealt = Set<Card>()
   for seed in 0..500 { dealt.extend(Game.new(u32(seed)).poet(:you).hand) }
   expect dealt.size == 85
+}
+
+// Returns a game in which it's your turn and you hold Fireflies. After that, only Cuckoo could
+// link, and it's either at the bottom of the deck or already recited.
+pub fn before_fireflies(
+  cup: Size,
+  is_cuckoo_left: Bool,
+  have_rivals_answered: Bool = false,
+) -> Game {
+  var chain = Chain.new([:silver_grass, :wild_geese, :gulls])
+  chain.add(:komachi, [Card.cuckoo, :wind_chime, :lotus][Int(is_cuckoo_left)..])
+  chain.add(:narihira, [:bamboo_blinds, :summer_grass])
+  chain.add(:you, [:exile])
+  chain.add(:shonagon, [:hazy_moon, :waterfall, :parting])
+  placed = chain.verses.flat_map(verse => verse.cards) + [:fireflies, :cuckoo]
+  var deck = Card.all.filter(card => not placed.has(card))
+  stream = deal(edit deck, 5)
+  var poets = arrays.map(Seat.all, seat => Poet {
+    hand: deal(edit deck, 2),
+    has_answered: have_rivals_answered and seat != :you,
+    cups_drunk: cup - 2,
+  })
+
+  poets[Int(Seat.you)].hand.insert(0, :fireflies)
+  if is_cuckoo_left { deck.push(:cuckoo) }
+  Game { deck, stream, poets, chain, cup }
+}
+
+test "a verse that nothing could follow ends the game, and no other cup floats or is drunk" {
+  var game = before_fireflies(3, is_cuckoo_left: false, have_rivals_answered: each(false, true))
+  game.recite(:you, [:fireflies])
+  expect game.is_over() and game.turn() is none and game.cup == 3
+  expect game.chain.reason_at(5).points() == 4 and game.poets.all(poet => poet.cups_drunk == 1)
+  expect game.draft(each(Seat.all), 0) fails :not_your_turn
+}
+
+test "play goes on while one card could link, even from the bottom of the deck" {
+  var game = before_fireflies(3, is_cuckoo_left: true)
+  game.recite(:you, [:fireflies])
+  expect game.turn() == :komachi and not game.is_over()
 }
