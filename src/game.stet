@@ -1,5 +1,6 @@
 // A game in progress. Every poet, human or not, changes it only through these moves.
 import random
+import ./arrange { makes_a_verse }
 import ./cards { Card }
 import ./chain { Chain, Seat, Verse }
 import ./link { is_allowed }
@@ -440,9 +441,25 @@ pub proof fn no_card_is_held_twice(state: Game, seat: Seat) {
   single_copies_differ(state.poet(seat).hand)
 }
 
-// A game ends just when each poet has answered five cups.
-pub proof fn ends_after_five_answers_each(state: Game) {
-  claim state.is_over() == every seat in Seat.all { state.answers_of(seat) == 5 }
+spec fn Game.cards_in_play(self) -> [Card] {
+  Card.all.filter(
+    card => @deck.has(card) or @stream.has(card) or any poet in @poets { poet.hand.has(card) }
+  )
+}
+
+spec fn Game.has_five_answers_each(self) -> Bool {
+  every seat in Seat.all { @answers_of(seat) == 5 }
+}
+
+// A game ends just when each poet has answered five cups, or no verse could follow the last.
+pub proof fn ends_after_five_cups_or_a_dead_chain(state: Game) {
+  claim state.is_over()
+    == (state.has_five_answers_each()
+      or not makes_a_verse(
+        state.cards_in_play(),
+        state.chain.last().cards,
+        state.chain.before_last(),
+      ))
 }
 
 // Until the end it's somebody's turn, and they can drink, wait or take the nearest card. Waits
