@@ -1,7 +1,7 @@
 # Notes
 
 ## Open questions
-- What should happen when no card that's left can link? A verse has to leave a fresh theme, but every card with that theme may be recited already, or look back. Here play goes on, and everyone drinks each remaining cup. It happened in 8 of 3,000 computer games. The game could end there instead, or the host could open again.
+None.
 
 ## Rules that must always hold
 1. Every verse in the poem shares a theme with the verse before it, and none with the verse before that.
@@ -13,6 +13,7 @@
 7. Saving a poem writes the chain that we made, and never replaces a file.
 8. At 80 by 24, no word of the verse that I'm arranging is cut off, and nor are its points and reason, or why it can't be recited.
 9. No rival drinks a cup while their hand makes a verse. I may.
+10. The game ends just when everyone has answered five cups, or no verse from the unrecited cards could follow the last one.
 
 ## Other rules
 - The deck has 85 cards: one for each pair of 14 themes, except for pairs of seasons.
@@ -24,6 +25,7 @@
 - Time is counted afresh for each cup, since everyone waits for it to pass. Breaths that aren't spent are lost.
 - A tie in time goes to the poet who has waited longest. So whoever answers a cup first goes first for the next.
 - You can't reach for a card that costs more breaths than you have. If you spend your last breath, you have to recite or drink in that turn, and you can't drink any sooner.
+- When the chain is dead, the points stand, and the poem is finished. Nobody drinks for a cup that they haven't answered, and no other cup floats.
 - Poets with the same points share the prize.
 - After the end, the garden says who won, and invites no move. Its cards have no keys or prices, and a verse that you were arranging is put away.
 - Time passes only by moves, so you can think for as long as you like. Rivals wait while you're on another page.

@@ -1,6 +1,6 @@
 // Finds the best verse in a hand, for the rivals and for a player who asks.
-import ./cards { Card }
-import ./link { has_theme, is_allowed }
+import ./cards { Card, Theme }
+import ./link { carries, has_theme, is_allowed }
 import ./score { points_by_the_rules }
 
 pub data Arrangement { cards: List<Card>, points: Int }
@@ -36,9 +36,7 @@ pub fn best(hand: [Card], last: [Card], before: [Card]) -> Arrangement? {
     }
   }
 
-  // Most cards look back, and leaving those out first saves most of the search.
-  usable =
-    hand.filter(card => not has_theme(before, card.first) and not has_theme(before, card.second))
+  usable = without_stale(hand, before)
   verses = orderings(usable).filter(verse => link.fault(verse, last, before) is none)
   scored =
     verses.map(cards => Arrangement { cards, points: score.reason_for(cards, last).points() })
@@ -51,6 +49,81 @@ pub fn best(hand: [Card], last: [Card], before: [Card]) -> Arrangement? {
   }
 
   scored.min_by(each => (-each.points, each.cards.size))
+}
+
+// Unlike `best`, this is quick enough for the whole deck. It tries at most two cards at once, since
+// a verse needs only one that links and one that's fresh.
+pub fn has_a_verse(cards: [Card], last: [Card], before: [Card]) -> Bool {
+  claim result == makes_a_verse(cards, last, before)
+
+  usable = without_stale(cards, before)
+  for one in usable {
+    for other in usable {
+      if link.fault(pair(one, other), last, before) is none {
+        prove is_drawn_from(pair(one, other), cards)
+        return true
+      }
+    }
+  }
+
+  prove every one in usable {
+    every other in usable { not is_allowed(pair(one, other), last, before) }
+  }
+
+  prove every verse: List<Card> {
+    if is_allowed(verse, last, before) { not is_drawn_from(verse, cards) }
+  } by {
+    two_cards_are_enough(verse, last, before)
+    if linking_card(verse, last) is some(one) and fresh_card(verse, last) is some(other) {
+      prove not carries(before, one.first) and not carries(before, one.second)
+      prove not carries(before, other.first) and not carries(before, other.second)
+      prove not (usable.has(one) and usable.has(other))
+      prove not (cards.has(one) and cards.has(other))
+    }
+  }
+
+  false
+}
+
+fn pair(one: Card, other: Card) -> List<Card> {
+  if one == other { [one] } else { [one, other] }
+}
+
+spec fn linking_card(verse: [Card], last: [Card]) -> Card? {
+  verse.first_where(card => carries(last, card.first) or carries(last, card.second))
+}
+
+spec fn fresh_card(verse: [Card], last: [Card]) -> Card? {
+  verse.first_where(card => not carries(last, card.first) or not carries(last, card.second))
+}
+
+proof fn two_cards_are_enough(verse: [Card], last: [Card], before: [Card]) {
+  require is_allowed(verse, last, before)
+  claim linking_card(verse, last) is some(one)
+    and fresh_card(verse, last) is some(other)
+    and is_allowed(pair(one, other), last, before)
+
+  if linking_card(verse, last) is some(one) and fresh_card(verse, last) is some(other) {
+    prove every theme: Theme {
+      carries(pair(one, other), theme) == (one.has(theme) or other.has(theme))
+    }
+
+    part_has_no_more_seasons(pair(one, other), verse, Theme.all)
+  }
+}
+
+proof fn part_has_no_more_seasons(part: [Card], verse: [Card], themes: [Theme]) {
+  require every theme: Theme {
+    if carries(part, theme) { carries(verse, theme) }
+  }
+
+  claim themes.count(theme => theme.is_season and carries(part, theme))
+    <= themes.count(theme => theme.is_season and carries(verse, theme))
+}
+
+// Most cards look back, and leaving those out first saves most of a search.
+fn without_stale(cards: [Card], before: [Card]) -> List<Card> {
+  cards.filter(card => not has_theme(before, card.first) and not has_theme(before, card.second))
 }
 
 // Returns every way to put one, two or three of the cards in order.

@@ -1,4 +1,5 @@
 // The poem so far, and who wrote each verse.
+import ./arrange
 import ./cards { Card }
 import ./link { Fault, is_allowed }
 import ./score { Reason, names_the_themes, points_by_the_rules }
@@ -58,6 +59,20 @@ pub fn Chain.add(edit self, author: Seat, cards: [Card]) {
 
   if @fault(cards) is some(fault) { fail fault }
   @verses.push(Verse { author, cards })
+}
+
+pub fn Chain.unrecited(self) -> List<Card> {
+  claim every card: Card {
+    result.has(card) == every verse in @verses { not verse.cards.has(card) }
+  }
+
+  prove every card: Card { Card.all.has(card) }
+  Card.all.filter(card => not @verses.any(verse => verse.cards.has(card)))
+}
+
+// No verse could follow the last one, whoever held the cards that are left.
+pub fn Chain.is_dead(self) -> Bool {
+  not arrange.has_a_verse(@unrecited(), @last().cards, @before_last())
 }
 
 // Returns why a verse scored what it did. The opening verse isn't scored.

@@ -1,9 +1,9 @@
 // A game in progress. Every poet, human or not, changes it only through these moves.
 import random
-import ./arrange { makes_a_verse }
+import ./arrange { is_drawn_from, makes_a_verse }
 import ./cards { Card }
 import ./chain { Chain, Seat, Verse }
-import ./link { is_allowed }
+import ./link { carries, is_allowed }
 
 pub const cups = 5
 pub const breaths_per_cup = 6
@@ -53,15 +53,19 @@ pub type Game {
   // The poet who has just drafted. It's their turn until they end it.
   pub readonly drafter: Seat? = none,
   pub readonly moves: Size = 0,
+  // This takes a search, so it's worked out once for each verse.
+  is_chain_dead: Bool = false,
 }
+  claim @is_chain_dead == @chain.is_dead()
   claim every card in Card.all { @copies_of(card) == 1 }
   claim every poet in @poets {
     poet.spent <= breaths_per_cup and poet.hand.size <= hand_limit and poet.moved_at <= @moves
   }
-  claim if @drafter is some(seat) { not @poets[Int(seat)].has_answered }
+  claim if @drafter is some(seat) { not @poets[Int(seat)].has_answered and not @is_chain_dead }
 
-  // Each poet has answered every cup that has passed, and the game only ends on the fifth.
-  claim 1 <= @cup <= 5 and (@cup == 5 or any poet in @poets { not poet.has_answered })
+  // Each poet has answered every cup that has passed, and only a dead chain ends the game sooner.
+  claim 1 <= @cup <= 5
+    and (@cup == 5 or @is_chain_dead or any poet in @poets { not poet.has_answered })
   claim every seat in Seat.all {
     @answers_of(seat) == @cup - 1 + Int(@poets[Int(seat)].has_answered)
   }
@@ -157,7 +161,39 @@ pub fn Game.new(seed: u32) -> Game {
     Poet { hand: deal(edit deck, starting_hand) },
   ]
 
-  Game { deck, stream, poets, chain: Chain.new(copy opening[..]) }
+  prove deck.size >= 65 and every poet in poets { poet.hand.size == 3 and not poet.has_answered }
+  prove every card in Card.all {
+    copies_in(deck, card)
+        + copies_in(stream, card)
+        + copies_in(poets[0].hand, card)
+        + copies_in(poets[1].hand, card)
+        + copies_in(poets[2].hand, card)
+        + copies_in(poets[3].hand, card)
+        + copies_in(opening, card)
+      == 1
+  }
+
+  poem = Chain.new(copy opening[..])
+  prove every card in Card.all {
+    poem.verses.sum(verse => copies_in(verse.cards, card)) == copies_in(opening, card)
+  }
+
+  proof the_host_can_be_followed(poem)
+  Game { deck, stream, poets, chain: poem }
+}
+
+proof fn the_host_can_be_followed(poem: Chain) {
+  require poem.verses.size == 1, any opening in openings { poem.last().cards == opening[..] }
+  claim not poem.is_dead()
+
+  verse: List<Card> = [:lamplit_loom, :sparrows]
+  prove is_drawn_from(verse, poem.unrecited())
+  prove carries(verse, :night) and carries(verse, :birds) and carries(verse, :home)
+  prove carries(poem.last().cards, :night)
+    or carries(poem.last().cards, :birds)
+    or carries(poem.last().cards, :home)
+  prove not carries(poem.last().cards, :night) or not carries(poem.last().cards, :home)
+  prove is_allowed(verse, poem.last().cards, poem.before_last())
 }
 
 pub fn Game.poet(self, seat: Seat) -> read Poet { @poets[Int(seat)] }
@@ -172,7 +208,7 @@ pub fn Poet.can_reach(self, place: Size) -> Bool { cost_of(place) <= @breaths_le
 // The cup is at this poet's bank, so they can only recite or drink.
 pub fn Poet.is_out_of_time(self) -> Bool { @breaths_left() == 0 }
 
-pub fn Game.is_over(self) -> Bool { @poets.all(poet => poet.has_answered) }
+pub fn Game.is_over(self) -> Bool { @is_chain_dead or @poets.all(poet => poet.has_answered) }
 
 // Less time goes first, and then whoever moved longer ago. Poets who have yet to move go in the
 // order that they sit.
@@ -183,7 +219,7 @@ spec fn Game.goes_before(self, seat: Seat, other: Seat) -> Bool {
 }
 
 spec fn Game.is_first_in_line(self, seat: Seat) -> Bool {
-  not @poets[Int(seat)].has_answered and every other in Seat.all {
+  not @is_chain_dead and not @poets[Int(seat)].has_answered and every other in Seat.all {
     other == seat or @poets[Int(other)].has_answered or @goes_before(seat, other)
   }
 }
@@ -197,6 +233,7 @@ pub fn Game.next_to_draft(self) -> Seat? {
     }
   }
 
+  if @is_chain_dead { return none }
   composing = Seat.all.filter(seat => not @poet(seat).has_answered)
   composing.min_by(seat => (@poet(seat).spent, @poet(seat).moved_at))
 }
@@ -306,13 +343,13 @@ pub fn Game.wait(edit self, seat: Seat) {
   @drafter = none
 }
 
-// What an answer does to time and turns. The last answer to a cup floats the next one, and any
-// other leaves everyone's time alone.
+// What an answer does to time and turns. The last answer to a cup floats the next one, unless it
+// ends the game, and any other leaves everyone's time alone.
 spec fn is_answer_by(seat: Seat, was: Game, now: Game) -> Bool {
   is_last = every other in Seat.all { other == seat or was.poets[Int(other)].has_answered }
   goes_to_the_back(seat, was, now)
     and now.drafter is none
-    and if is_last and was.cup < 5 {
+    and if is_last and was.cup < 5 and not now.is_chain_dead {
       now.cup == was.cup + 1
         and every poet in now.poets { poet.spent == 0 and not poet.has_answered }
     } else {
@@ -348,13 +385,15 @@ pub fn Game.recite(edit self, seat: Seat, verse: [Card]) {
 
   claim if succeeds { is_answer_by(seat, old self, self) }
   claim leaves_other_cards(seat, old self, self)
+  claim every at, poet in @poets { poet.cups_drunk == (old @poets)[at].cups_drunk }
 
   if @turn() != seat { fail Refusal.not_your_turn }
   rest = without(@poet(seat).hand, verse) else fail Refusal.no_such_card
   @chain.add(seat, verse)
+  @is_chain_dead = @chain.is_dead()
   @poets[Int(seat)].hand = rest
   @drafter = none
-  finish_answer(edit @poets, edit @cup, edit @moves, seat)
+  finish_answer(edit @poets, edit @cup, edit @moves, seat, @is_chain_dead)
 }
 
 // Answers a cup that has arrived by drinking it, for no points.
@@ -368,15 +407,21 @@ pub fn Game.drink(edit self, seat: Seat) {
   if not @poet(seat).is_out_of_time() { fail Refusal.cup_has_not_arrived }
   @poets[Int(seat)].cups_drunk += 1
   @drafter = none
-  finish_answer(edit @poets, edit @cup, edit @moves, seat)
+  finish_answer(edit @poets, edit @cup, edit @moves, seat, @is_chain_dead)
 }
 
 // This takes fields, since the game doesn't meet its claims partway through an answer.
-fn finish_answer(edit poets: [Poet; 4], edit cup: Size, edit moves: Size, seat: Seat) {
+fn finish_answer(
+  edit poets: [Poet; 4],
+  edit cup: Size,
+  edit moves: Size,
+  seat: Seat,
+  is_chain_dead: Bool,
+) {
   moves += 1
   poets[Int(seat)].moved_at = moves
   poets[Int(seat)].has_answered = true
-  if cup < cups and poets.all(poet => poet.has_answered) {
+  if cup < cups and not is_chain_dead and poets.all(poet => poet.has_answered) {
     cup += 1
     for edit poet in poets { (poet.spent, poet.has_answered) = (0, false) }
   }
@@ -447,6 +492,29 @@ spec fn Game.cards_in_play(self) -> [Card] {
   )
 }
 
+proof fn is_in_play_until_recited(state: Game, card: Card) {
+  claim state.cards_in_play().has(card) == state.chain.unrecited().has(card)
+
+  prove every each: Card { Card.all.has(each) }
+  prove state.copies_of(card) == 1
+  prove (state.chain.verses.sum(verse => copies_in(verse.cards, card)) == 0)
+    == every verse in state.chain.verses { not verse.cards.has(card) }
+  prove (state.poets.sum(poet => copies_in(poet.hand, card)) == 0)
+    == every poet in state.poets { not poet.hand.has(card) }
+  prove state.cards_in_play().has(card)
+    == (state.deck.has(card)
+      or state.stream.has(card)
+      or any poet in state.poets { poet.hand.has(card) })
+  prove state.cards_in_play().has(card)
+    == (copies_in(state.deck, card)
+        + copies_in(state.stream, card)
+        + state.poets.sum(poet => copies_in(poet.hand, card))
+      > 0)
+  prove state.chain.unrecited().has(card)
+    == (state.chain.verses.sum(verse => copies_in(verse.cards, card)) == 0)
+  prove state.chain.verses.sum(verse => copies_in(verse.cards, card)) >= 0
+}
+
 spec fn Game.has_five_answers_each(self) -> Bool {
   every seat in Seat.all { @answers_of(seat) == 5 }
 }
@@ -460,6 +528,16 @@ pub proof fn ends_after_five_cups_or_a_dead_chain(state: Game) {
         state.chain.last().cards,
         state.chain.before_last(),
       ))
+
+  prove every card: Card {
+    state.cards_in_play().has(card) == state.chain.unrecited().has(card)
+  } by {
+    is_in_play_until_recited(state, card)
+  }
+
+  prove every verse: List<Card> {
+    is_drawn_from(verse, state.cards_in_play()) == is_drawn_from(verse, state.chain.unrecited())
+  }
 }
 
 // Until the end it's somebody's turn, and they can drink, wait or take the nearest card. Waits

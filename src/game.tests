@@ -146,17 +146,18 @@ fn Game.stumble(edit self, edit rng: random.Rng) {
   }
 }
 
-test "any game ends, with five answers from each poet and the stream still full" (seed: u32) {
+test "any game lasts five cups, or until its chain is dead, and the stream stays full" (seed: u32) {
   var game = Game.new(seed), rng = random.new(seed)
   while not game.is_over() {
     game.stumble(edit rng)
     expect game.stream.size == 5
   }
 
-  expect game.cup == 5 and game.turn() is none
-  for seat in Seat.all {
-    expect game.chain.verses.count(verse => verse.author == seat) + game.poet(seat).cups_drunk == 5
-  }
+  answers = Seat.all.map(
+    seat => game.chain.verses.count(verse => verse.author == seat) + game.poet(seat).cups_drunk
+  )
+  expect (game.cup == 5 and answers == [5, 5, 5, 5]) or game.chain.is_dead()
+  expect game.turn() is none
 
   recited = game.chain.verses.flat_map(verse => verse.cards)
   expect Set.of(recited).size == recited.size
@@ -172,6 +173,7 @@ test "poets begin each cup in the order that they answered the last" (seed: u32)
       if game.poet(seat).has_answered or game.cup > cup { answered.push(seat) }
     }
 
+    if game.chain.is_dead() { expected.truncate(began.size) }
     expect began == expected
     expected = answered
   }
