@@ -25,7 +25,7 @@ None.
 - Time is counted afresh for each cup, since everyone waits for it to pass. Breaths that aren't spent are lost.
 - A tie in time goes to the poet who has waited longest. So whoever answers a cup first goes first for the next.
 - You can't reach for a card that costs more breaths than you have. If you spend your last breath, you have to recite or drink in that turn, and you can't drink any sooner.
-- When the chain is dead, the points stand, and the poem is finished. Nobody drinks for a cup that they haven't answered, and no other cup floats.
+- When the chain is dead, the points stand, and the poem is finished. Nobody drinks for a cup that they haven't answered, and no other cup floats. The poem's page and the garden say that no card is left that can link, unless that verse was the game's last answer anyway.
 - Poets with the same points share the prize.
 - After the end, the garden says who won, and invites no move. Its cards have no keys or prices, and a verse that you were arranging is put away.
 - Time passes only by moves, so you can think for as long as you like. Rivals wait while you're on another page.

@@ -1,5 +1,7 @@
 import ./samples { positions }
 
+pub fn playing(current: Game) -> App { App { seed: 1, game: current, page: :garden } }
+
 // Returns the state with this verse arranged, wherever its cards really are.
 pub fn arranging(state: App, verse: [Card]) -> App { App { ..state, verse: copy verse } }
 

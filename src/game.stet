@@ -210,6 +210,13 @@ pub fn Poet.is_out_of_time(self) -> Bool { @breaths_left() == 0 }
 
 pub fn Game.is_over(self) -> Bool { @is_chain_dead or @poets.all(poet => poet.has_answered) }
 
+// A chain that dies with the game's last answer is an ordinary ending.
+pub fn Game.has_ended_early(self) -> Bool {
+  claim result == (@is_over() and not @has_five_answers_each())
+
+  @is_chain_dead and (@cup < cups or @poets.any(poet => not poet.has_answered))
+}
+
 // Less time goes first, and then whoever moved longer ago. Poets who have yet to move go in the
 // order that they sit.
 spec fn Game.goes_before(self, seat: Seat, other: Seat) -> Bool {

@@ -146,6 +146,7 @@ fn describe(deed: Deed) -> Text {
 
 fn prompt(state: App) -> Text {
   if state.rival_to_move() is some(seat) { return "{seat.title} is composing…" }
+  if state.game.has_ended_early() { return reading.why_it_ended_early }
   if state.game.is_over() { return "The last cup has passed" }
   if state.reaching_for is not none { return "Your hand is full. Which card do you let go?" }
   if state.game.poet(:you).is_out_of_time() {

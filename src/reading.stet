@@ -5,6 +5,8 @@ import ./chain { Chain, Seat }
 import ./paint { run }
 import ./words
 
+pub const why_it_ended_early = "No card is left that can link"
+
 pub fn draw(edit frame: Frame, state: App) {
   poem = state.game.chain
   standings = Seat.all.sorted_by(seat => -poem.points_of(seat))
@@ -15,6 +17,10 @@ pub fn draw(edit frame: Frame, state: App) {
   end = min(state.first_shown + verses_per_page, poem.verses.size)
   title = "Verses {state.first_shown + 1} to {end} of {poem.verses.size}"
   paint.rule(edit frame, 2, title, paint.faint)
+  if state.game.has_ended_early() {
+    paint.put_right(edit frame, 2, " {why_it_ended_early}", paint.gold)
+  }
+
   var row = 3
   for at in state.first_shown..end { row = draw_verse(edit frame, row, poem, at) + 1 }
   if state.notice.is_empty() and state.saved_as is some(name) {

@@ -5,6 +5,7 @@ import system { FakeDisk }
 import ./cards { Card }
 import ./chain { Seat }
 import ./game
+import ./rival
 import ./samples { positions }
 import ./score
 import ./words
@@ -451,5 +452,54 @@ test "however a game ends, the garden says who won, and invites no move" (seed: 
     _ = player.press("ab ")
   }
 
+  player.expect_finished_garden()
+}
+
+fn Player.of(current: game.Game) -> Player {
+  Player { state: app.playing(current), session: ui.Session.new((80, 24)) }
+}
+
+test "a dead chain ends the game, says why and who won, and leaves a poem to save" {
+  (cup, have_rivals_answered) = each((3, false), (3, true), (5, false))
+  var player = Player.of(game.before_fireflies(cup, is_cuckoo_left: false, have_rivals_answered))
+  screen = player.press("a\r")
+  expect player.state.deeds[Int(Seat.you)].outcome == :recited(4)
+  expect screen.contains("No card is left that can link") and screen.contains("Cup {cup} of 5")
+  expect screen.contains("Komachi takes the prize.")
+  player.expect_finished_garden()
+  expect player.screen().contains("No card is left that can link")
+  expect not player.screen().contains("The last cup has passed")
+
+  expect player.press("s").contains("Saved as poem-1.txt")
+  expect io.read_text("poem-1.txt").ends_with("fireflies stitch the short night shut     You\n")
+  expect player.press("n").contains("Cup 1 of 5 · deal 2")
+}
+
+test "nothing is said while a card that could link lies at the bottom of the deck" {
+  var player = Player.of(game.before_fireflies(3, is_cuckoo_left: true))
+  screens = [player.press("a\r"), player.press("p")]
+  expect screens[0].contains("Komachi is composing")
+  expect screens.all(screen => not screen.contains("No card") and not screen.contains("prize"))
+}
+
+test "a chain that dies with the last answer is an ordinary ending" {
+  var player =
+    Player.of(game.before_fireflies(5, is_cuckoo_left: false, have_rivals_answered: true))
+  screens = [player.press("a\r"), player.press("\x1b")]
+  expect player.state.game.chain.is_dead() and screens[1].contains("The last cup has passed")
+  expect screens.all(screen => not screen.contains("No card") and screen.contains("prize"))
+}
+
+test "a rival's verse can end the game early too, while you're arranging your own" {
+  // That's how this deal ends if the computer plays your part.
+  var current = game.Game.new(859), before = copy current
+  while current.turn() is some(seat) {
+    before = current
+    _ = rival.take_turn(edit current, seat)
+  }
+
+  var player = Player.of(before)
+  expect player.press("a").contains("line 1")
+  expect player.let_pass(1s).contains("No card is left that can link")
   player.expect_finished_garden()
 }
