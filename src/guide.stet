@@ -11,9 +11,9 @@ const rules = [
   Section {
     heading: "The cup",
     lines: [
-      "Four poets sit by a garden stream in Kyoto. {cups} cups float down in",
-      "turn, and each takes {breaths_per_cup} breaths to reach you. Recite a verse before",
-      "it arrives, or drink it and score nothing. The most points wins.",
+      "Four poets sit by a garden stream in Kyoto. {cups} cups float down in turn,",
+      "and each takes {breaths_per_cup} breaths to reach you. Recite before it arrives, or",
+      "press x to drink the cup and score nothing. The most points wins.",
     ],
   },
   Section {
@@ -22,6 +22,7 @@ const rules = [
       "Whoever has spent the fewest breaths goes next. Take a card from the",
       "stream, and then recite or wait. The nearest card costs 1 breath and",
       "the farthest 5. You can hold {hand_limit}, and you keep them for the next cup.",
+      "You can also recite without taking a card.",
     ],
   },
   Section {

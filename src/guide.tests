@@ -16,3 +16,10 @@ test "the rules fit the screen, and give the real numbers" {
     expect page.contains(phrase)
   }
 }
+
+test "the rules say how to drink and that you needn't draft, and leave a row for a notice" {
+  rows = rows_of((edit frame) => draw_rules(edit frame))
+  expect rows.any(row => row.contains("press x to drink the cup"))
+  expect rows.any(row => row.contains("recite without taking a card"))
+  expect rows[22].is_empty()
+}
