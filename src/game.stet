@@ -186,13 +186,8 @@ proof fn the_host_can_be_followed(poem: Chain) {
   require poem.verses.size == 1, any opening in openings { poem.last().cards == opening[..] }
   claim not poem.is_dead()
 
+  // This verse could follow any of the openings.
   verse: List<Card> = [:lamplit_loom, :sparrows]
-  prove is_drawn_from(verse, poem.unrecited())
-  prove carries(verse, :night) and carries(verse, :birds) and carries(verse, :home)
-  prove carries(poem.last().cards, :night)
-    or carries(poem.last().cards, :birds)
-    or carries(poem.last().cards, :home)
-  prove not carries(poem.last().cards, :night) or not carries(poem.last().cards, :home)
   prove is_allowed(verse, poem.last().cards, poem.before_last())
 }
 
@@ -494,32 +489,20 @@ pub proof fn no_card_is_held_twice(state: Game, seat: Seat) {
 }
 
 spec fn Game.cards_in_play(self) -> [Card] {
-  Card.all.filter(
-    card => @deck.has(card) or @stream.has(card) or any poet in @poets { poet.hand.has(card) }
-  )
+  @deck + @stream + @poets[0].hand + @poets[1].hand + @poets[2].hand + @poets[3].hand
 }
 
 proof fn is_in_play_until_recited(state: Game, card: Card) {
   claim state.cards_in_play().has(card) == state.chain.unrecited().has(card)
 
   prove every each: Card { Card.all.has(each) }
+
+  recited = state.chain.verses.sum(verse => copies_in(verse.cards, card))
   prove state.copies_of(card) == 1
-  prove (state.chain.verses.sum(verse => copies_in(verse.cards, card)) == 0)
-    == every verse in state.chain.verses { not verse.cards.has(card) }
-  prove (state.poets.sum(poet => copies_in(poet.hand, card)) == 0)
-    == every poet in state.poets { not poet.hand.has(card) }
-  prove state.cards_in_play().has(card)
-    == (state.deck.has(card)
-      or state.stream.has(card)
-      or any poet in state.poets { poet.hand.has(card) })
-  prove state.cards_in_play().has(card)
-    == (copies_in(state.deck, card)
-        + copies_in(state.stream, card)
-        + state.poets.sum(poet => copies_in(poet.hand, card))
-      > 0)
-  prove state.chain.unrecited().has(card)
-    == (state.chain.verses.sum(verse => copies_in(verse.cards, card)) == 0)
-  prove state.chain.verses.sum(verse => copies_in(verse.cards, card)) >= 0
+  prove recited >= 0
+  prove copies_in(state.cards_in_play(), card) + recited == 1
+  prove (recited == 0) == state.cards_in_play().has(card)
+  prove (recited == 0) == every verse in state.chain.verses { not verse.cards.has(card) }
 }
 
 spec fn Game.has_five_answers_each(self) -> Bool {
