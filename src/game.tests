@@ -1,4 +1,3 @@
-import arrays
 import ./cards { Theme }
 import ./link
 
@@ -200,11 +199,11 @@ pub fn before_fireflies(
   placed = chain.verses.flat_map(verse => verse.cards) + [:fireflies, :cuckoo]
   var deck = Card.all.filter(card => not placed.has(card))
   stream = deal(edit deck, 5)
-  var poets = arrays.map(Seat.all, seat => Poet {
-    hand: deal(edit deck, 2),
-    has_answered: have_rivals_answered and seat != :you,
-    cups_drunk: cup - 2,
-  })
+  var poets = copy Game.new(1).poets
+  for seat in Seat.all {
+    has_answered = have_rivals_answered and seat != :you
+    poets[Int(seat)] = Poet { hand: deal(edit deck, 2), has_answered, cups_drunk: cup - 2 }
+  }
 
   poets[Int(Seat.you)].hand.insert(0, :fireflies)
   if is_cuckoo_left { deck.push(:cuckoo) }
