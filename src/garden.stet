@@ -29,13 +29,13 @@ pub fn draw(edit frame: Frame, state: App, drift: Int) {
   // A tall terminal gets a blank row between the parts.
   gap = Int(frame.rows >= paint.height + 5)
   draw_chain(edit frame, gap, state.game.chain, state.game.is_over())
-  draw_stream(edit frame, 6 + 2 * gap, state, drift)
+  draw_stream(edit frame, 7 + 2 * gap, state, drift)
   for seat in Seat.all {
     draw_poet(edit frame, 11 + 3 * gap + Int(seat), state, seat, drift)
   }
 
   draw_hand(edit frame, 15 + 4 * gap, state)
-  draw_your_verse(edit frame, 20 + 5 * gap, state)
+  draw_your_verse(edit frame, 19 + 5 * gap, state)
 }
 
 fn draw_chain(edit frame: Frame, row: Int, poem: Chain, is_finished: Bool = false) {

@@ -1,5 +1,5 @@
 import ./cards { Card }
-import ./samples { cells, on_cards, positions, rows_of }
+import ./samples { cells, notes_on_cards, on_cards, positions, rows_of }
 
 test describe {
   Deed {}                                    => ""
@@ -85,12 +85,16 @@ fn expect_poet(row: Str, state: App, seat: Seat) {
 
 fn expect_stream(rows: [Text], state: App) {
   you = state.game.poet(:you)
-  expect on_cards(rows[8]) == state.game.stream.map(card => card.title())
-  if state.game.is_over() { return }
-  for place, note in on_cards(rows[10]) {
+  titles = state.game.stream.map(card => card.title())
+  if state.game.is_over() {
+    expect on_cards(rows[8]) == titles
+    return
+  }
+
+  for place, title in titles {
     is_too_far = not you.has_answered and you.spent + place >= 6
-    expect on_cards(rows[7])[place].starts_with("{place + 1}") == not is_too_far
-    expect note
+    expect on_cards(rows[8])[place] == if is_too_far { title } else { "{place + 1} {title}" }
+    expect notes_on_cards(rows[10])[place]
       == if state.reaching_for == place {
         "taking"
       } else if is_too_far {
@@ -112,16 +116,20 @@ fn expect_prompt(row: Str, state: App) {
 
 fn expect_hand(rows: [Text], state: App) {
   hand = state.game.poet(:you).hand
-  expect on_cards(rows[17]) == hand.map(card => card.title())
-  if state.game.is_over() { return }
+  expect on_cards(rows[16]).size == hand.size
+  if state.game.is_over() {
+    expect on_cards(rows[16]) == hand.map(card => card.title())
+    return
+  }
+
   for slot, card in hand {
-    expect on_cards(rows[16])[slot][0] == "abcde"[slot]
+    expect on_cards(rows[16])[slot] == "{"abcde"[slot..slot + 1]} {card.title()}"
     note = if state.verse.find(card) is some(at) { "line {at + 1}" } else { "" }
-    expect on_cards(rows[19])[slot] == note
+    expect notes_on_cards(rows[18])[slot] == note
   }
 
   if not state.verse.is_empty() {
-    expect rows[22]
+    expect rows[21]
       == paint.reason_text(score.reason_for(state.verse, state.game.chain.last().cards))
   }
 }

@@ -21,7 +21,7 @@ pub const lacquer = Style { color: :numbered(167), bold: true }
 pub const open = Style { color: :numbered(35), bold: true }
 pub const stale = Style { color: :numbered(167) }
 
-const card_width = 15
+const card_width = 16
 
 pub fn run(text: Str, style: Style = plain) -> Run { Run { text, style } }
 
@@ -59,33 +59,32 @@ pub fn standing(theme: Theme, poem: Chain) -> Standing {
   if has_theme(poem.last().cards, theme) { :links } else { :fresh }
 }
 
-// `key` and `note` are set into a card's top and bottom edges.
+// `key` goes before a card's title, and `note` under its themes.
 pub data Edge { key: Text = "", note: Text = "", style: Style = faint }
 
-// Draws a card four rows high, in one of the five slots across the screen.
+// Draws a card three rows high, in one of the five slots across the screen.
 pub fn card(edit frame: Frame, slot: Int, row: Int, image: Card, edge: Edge, poem: Chain) {
-  column = slot * (card_width + 1)
-  inner = card_width - 2
-  frame.put(column, row, "╭{"─".repeat(inner)}╮", edge.style)
-  for side in 1..=2 {
-    frame.put(column, row + side, "│{" ".repeat(inner)}│", edge.style)
-  }
-
-  frame.put(column, row + 3, "╰{"─".repeat(inner)}╯", edge.style)
-  if not edge.key.is_empty() { frame.put(column + 1, row, " {edge.key} ", gold) }
-  if not edge.note.is_empty() { frame.put(column + 2, row + 3, " {edge.note} ", edge.style) }
-
+  column = slot * card_width
   (first, second) = (standing(image.first, poem), standing(image.second, poem))
-  frame.put(column + 1, row + 1, image.title(), strong)
-  frame.put_row(column + 1, row + 2, [
+  frame.put_row(column, row, [
+    run("╭", edge.style),
+    run(if edge.key.is_empty() { "" } else { "{edge.key} " }, gold),
+    run(image.title(), strong),
+  ])
+
+  frame.put_row(column, row + 1, [
+    run("│", edge.style),
     run(image.first.title(), first.style),
     run(" "),
     run(image.second.title(), second.style),
   ])
 
+  frame.put(column, row + 2, "╰{"─".repeat(card_width - 2)}", edge.style)
+  if not edge.note.is_empty() { frame.put(column + 1, row + 2, "{edge.note} ", edge.style) }
+
   // The word says the same as the colors, for a terminal that has none.
   overall = if first is :avoid or second is :fresh { first } else { second }
   if overall is not :fresh {
-    frame.put(column + 7, row, " {overall.name} ", overall.style)
+    frame.put(column + 10, row + 2, " {overall.name}", overall.style)
   }
 }

@@ -7,20 +7,19 @@ fn drawn(image: Card) -> Text {
 
 test "a card shows its key, its themes and its note" {
   expect drawn(:homecoming).trim_end() == """
-    ╭ 2 ─── links ╮
-    │Homecoming   │
-    │Travel Home  │
-    ╰─ 2 breaths ─╯
+    ╭2 Homecoming
+    │Travel Home
+    ╰2 breaths links
     """
 }
 
-test "every card fits inside its edges, and is marked by what it would do" {
+test "every card fits in its slot, and is marked by what it would do" {
   for image in Card.all {
     text = drawn(image)
     looks_back = image.has(:spring) or image.has(:night) or image.has(:water)
-    expect text.count("│") == 4
-    expect text.contains(" avoid ") == looks_back
-    expect text.contains(" links ") == (not looks_back and (image.has(:travel) or image.has(:love)))
+    expect text.contains("╭2 {image.title()}\n│{image.first.title()} {image.second.title()}\n")
+    expect text.contains(" avoid") == looks_back
+    expect text.contains(" links") == (not looks_back and (image.has(:travel) or image.has(:love)))
   }
 }
 
@@ -52,6 +51,6 @@ test "each theme on a card has its own color" {
   var frame = Frame.new((card_width, 4)), poem = Chain.new([:hazy_moon, :petal_raft])
   poem.add(:you, [:ferry, :parting])
   card(edit frame, 0, 0, :long_wait, Edge {}, poem)
-  runs = frame.runs()[2]
+  runs = frame.runs()[1]
   expect runs.has(run("Night", stale)) and runs.has(run("Love", open))
 }

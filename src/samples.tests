@@ -55,9 +55,12 @@ pub fn cells(row: Str, from: Size, to: Size) -> Text {
 // Returns what's on one row of the cards that lie side by side.
 pub fn on_cards(row: Str) -> List<Text> {
   var found = List<Text>()
-  for column in 0..row.char_count() by 16 {
-    found.push(cells(row.replace("─", " "), column + 1, column + 14))
-  }
-
+  for column in 0..row.char_count() by 16 { found.push(cells(row, column + 1, column + 16)) }
   found
+}
+
+// Returns the price or the place in a verse that's on the bottom row of each card.
+pub fn notes_on_cards(row: Str) -> List<Text> {
+  bottoms = on_cards(row.replace("─", " "))
+  bottoms.map(text => Text(text.trim_suffix("links").trim_suffix("avoid").trim()))
 }

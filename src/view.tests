@@ -430,15 +430,19 @@ fn Player.expect_finished_garden(edit self) {
 
   // Nothing comes between the hand and the list of keys but who won.
   rows = screen.lines()
-  expect rows[20..23].join("") == winner
+  expect rows[19..23].join("") == winner
   expect rows[23] == "s save the poem  n new game  p poem  r rivals  ? rules  q quit"
   for invitation in ["▸", "Take", "Recite", "Link to", "Leave behind"] {
     expect not screen.contains(invitation)
   }
 
   // No card has a key, a price or a place in a verse.
-  for row in rows.filter(each => each.starts_with("╭") or each.starts_with("╰")) {
-    for edge in samples.on_cards(row) { expect edge is "" | "links" | "avoid" }
+  titles = Card.all.map(card => card.title())
+  for row in rows {
+    if row.starts_with("╭") { expect samples.on_cards(row).all(top => titles.has(top)) }
+    if row.starts_with("╰") {
+      expect samples.notes_on_cards(row).all(note => note.is_empty())
+    }
   }
 }
 
