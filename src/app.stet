@@ -8,7 +8,8 @@ import ./poem_file
 import ./rival
 import ./score { points_by_the_rules }
 
-pub const verses_per_page = 4
+// A verse takes up to six rows, with its reason and the row above it.
+pub const verses_per_page = 3
 
 pub type Page = garden | poem | rivals | rules
 

@@ -52,7 +52,7 @@ fn draw_chain(edit frame: Frame, row: Int, poem: Chain, is_finished: Bool = fals
     draw_verse(edit frame, 0, row, run(older, paint.lacquer), poem.verses[count - 2])
     stale = Theme.all.filter(theme => has_theme(poem.before_last(), theme))
     frame.put(0, row + 4, stale.map(theme => theme.title()).join(" "), paint.stale)
-    paint.put_right(edit frame, row + 5, paint.reason_text(poem.reason_at(count - 1)), paint.faint)
+    _ = paint.put_reason(edit frame, row + 5, poem.reason_at(count - 1), paint.faint)
   }
 
   draw_verse(edit frame, link_column, row, run(newer, paint.open), poem.last())
@@ -196,18 +196,18 @@ fn draw_your_verse(edit frame: Frame, row: Int, state: App) {
     frame.put(0, row + 1, lines[lines.size - 1], paint.verse)
   }
 
-  verdict = if state.game.is_over() {
-    run(reading.outcome(poem.leaders()), paint.gold)
+  if state.game.is_over() {
+    frame.put(0, row + 2, reading.outcome(poem.leaders()), paint.gold)
   } else if state.verse.is_empty() {
-    run("Arrange a verse with the letters on your cards.", paint.faint)
+    frame.put(0, row + 2, "Arrange a verse with the letters on your cards.", paint.faint)
   } else if poem.fault(state.verse) is some(fault) {
-    run("{fault}", paint.stale)
+    // Trying to recite a faulty verse makes its fault stand out, and doesn't repeat it.
+    if state.notice == "{fault}" { return frame.put(0, row + 2, state.notice, paint.lacquer) }
+    frame.put(0, row + 2, "{fault}", paint.stale)
   } else {
-    run(paint.reason_text(score.reason_for(state.verse, poem.last().cards)), paint.open)
+    reason = score.reason_for(state.verse, poem.last().cards)
+    _ = paint.put_reason(edit frame, row + 2, reason, paint.open)
   }
 
-  // Trying to recite a faulty verse makes its fault stand out, and doesn't repeat it.
-  if state.notice == verdict.text { return frame.put(0, row + 2, state.notice, paint.lacquer) }
   paint.put_right(edit frame, row + 1, state.notice, paint.lacquer)
-  frame.put_row(0, row + 2, [verdict])
 }

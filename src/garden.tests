@@ -1,5 +1,5 @@
 import ./cards { Card }
-import ./samples { cells, notes_on_cards, on_cards, positions, rows_of }
+import ./samples { cells, notes_on_cards, on_cards, positions, reason_on, rows_of }
 
 test describe {
   Deed {}                                    => ""
@@ -57,7 +57,7 @@ fn expect_chain(rows: [Text], poem: Chain, is_over: Bool) {
       if is_over { "Before last" } else { "Leave behind" },
       poem.verses[count - 2],
     )
-    expect rows[5].trim() == paint.reason_text(poem.reason_at(count - 1))
+    expect reason_on(rows[5..]) == "{poem.reason_at(count - 1)}"
   }
 
   expect cells(rows[4], 0, 40) == stale.map(theme => theme.title()).join(" ")
@@ -129,8 +129,7 @@ fn expect_hand(rows: [Text], state: App) {
   }
 
   if not state.verse.is_empty() {
-    expect rows[21]
-      == paint.reason_text(score.reason_for(state.verse, state.game.chain.last().cards))
+    expect reason_on(rows[21..]) == "{score.reason_for(state.verse, state.game.chain.last().cards)}"
   }
 }
 

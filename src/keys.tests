@@ -50,7 +50,7 @@ test "no key makes a move from another page" {
 test "the poem scrolls by a verse or a page, and stops at its beginning" {
   var all = positions(1)
   var state = all.pop() else panic("there's no game")
-  steps = [(Key.up, 0), (:down, 1), (:page_down, 5), (:char(' '), 9), (:up, 8), (:page_up, 4)]
+  steps = [(Key.up, 0), (:down, 1), (:page_down, 4), (:char(' '), 7), (:up, 6), (:page_up, 3)]
   for (key, first) in steps {
     press(edit state, key)
     expect state.first_shown == first

@@ -41,10 +41,26 @@ pub fn key_help(edit frame: Frame, keys: [(Str, Str)]) {
   frame.put_row(0, frame.rows - 1, runs)
 }
 
-// The longest reasons only fit on a row without their parentheses.
-pub fn reason_text(reason: Reason) -> Text {
+// The garden has other things to say beside a reason's second row, so that ends by this column.
+pub const second_row_width = 48
+
+// A long reason goes on to a second row. It breaks before a term, or if that would leave too much,
+// between two words.
+pub fn reason_rows(reason: Reason) -> List<Text> {
   text = "{reason}"
-  if text.size <= width { text } else { text.replace("(", "").replace(")", "") }
+  if text.size <= width { return [text] }
+  fits = text[..width + 1]
+  (head, _) = fits.cut_last('+')
+  between_words = fits.find_last(' ') else panic("a reason has many words")
+  at = if text.size - head.size <= second_row_width { head.size - 1 } else { between_words }
+  [text[..at], text[at + 1..]]
+}
+
+// Returns the row after the last one that it drew on.
+pub fn put_reason(edit frame: Frame, row: Int, reason: Reason, style: Style) -> Int {
+  rows = reason_rows(reason)
+  for at, text in rows { frame.put(0, row + at, text, style) }
+  row + rows.size
 }
 
 // What a theme would do in the next verse.

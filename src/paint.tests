@@ -23,13 +23,19 @@ test "every card fits in its slot, and is marked by what it would do" {
   }
 }
 
-test "the longest reason fits on a row" {
+test "a long reason breaks before a term" {
   reason = score.reason_for([:exile, :mossy_grave, :ginkgo_leaves], [:last_cricket, :parting])
-  expect reason_text(reason)
-    == "+16 = 9 link Autumn Travel Memory + 6 flow Travel Memory Temple + 1 fresh Temple"
+  expect reason_rows(reason)
+    == ["+16 = 9 link (Autumn Travel Memory) + 6 flow (Travel Memory Temple)", "+ 1 fresh (Temple)"]
 }
 
-test "a reason fits on a row, for any verse made of the longest themes" {
+fn expect_whole(reason: Reason) {
+  rows = reason_rows(reason)
+  expect rows.join(" ") == "{reason}"
+  expect rows[0].size <= 80 and rows[1..].sum(row => row.size) <= second_row_width
+}
+
+test "a reason fits on its two rows, for any verse made of the longest themes" {
   longest = [Theme.autumn, :travel, :temple, :memory, :night, :water]
   images = Card.all.filter(image => longest.has(image.first) and longest.has(image.second))
   for one in images {
@@ -38,10 +44,11 @@ test "a reason fits on a row, for any verse made of the longest themes" {
         if one == two or two == three or one == three { continue }
         found = score.reason_for([one, two, three], [one])
 
-        // A reason has the most digits when all but one of its themes link.
+        // Where it breaks depends on how many of its themes link.
         themes = found.links + found.fresh
-        reason = Reason { links: themes[1..], flows: found.flows, fresh: themes[..1] }
-        expect reason_text(reason).size <= 80
+        for fresh in 1..themes.size {
+          expect_whole(Reason { ..found, links: themes[fresh..], fresh: themes[..fresh] })
+        }
       }
     }
   }

@@ -41,8 +41,7 @@ fn draw_verse(edit frame: Frame, row: Int, poem: Chain, at: Size) -> Int {
   }
 
   if at == 0 { return row + lines.size }
-  frame.put(0, row + lines.size, paint.reason_text(poem.reason_at(at)), paint.water)
-  row + lines.size + 1
+  paint.put_reason(edit frame, row + lines.size, poem.reason_at(at), paint.water)
 }
 
 pub fn outcome(leaders: [Seat]) -> Text {

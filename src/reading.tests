@@ -17,15 +17,15 @@ fn expect_verse(rows: [Text], poem: Chain, at: Size) {
     expect cells(rows[number], 45, 60) == "{card.first.title()} {card.second.title()}"
   }
 
-  reason = if at == 0 { "" } else { paint.reason_text(poem.reason_at(at)) }
-  expect rows[verse.cards.size..].join("\n") == reason
+  reason = if at == 0 { "" } else { "{poem.reason_at(at)}" }
+  expect rows[verse.cards.size..].join(" ") == reason
 }
 
 fn expect_page(state: App, first: Size) {
   poem = state.game.chain
   rows = rows_of((edit frame) => draw(edit frame, state))
   expect_standings(rows[1], state)
-  end = min(first + 4, poem.verses.size)
+  end = min(first + 3, poem.verses.size)
   expect rows[2].contains(" Verses {first + 1} to {end} of {poem.verses.size} ")
   blocks = rows[3..].split_where(row => row.is_empty()).filter(block => not block.is_empty())
   expect blocks.size == end - first
@@ -37,7 +37,7 @@ test "an unfinished poem opens at its end, with everyone's own score" (seed: u32
   for edit state in all {
     if state.game.is_over() { break }
     state.toggle(:poem)
-    expect_page(state, max(state.game.chain.verses.size - 4, 0))
+    expect_page(state, max(state.game.chain.verses.size - 3, 0))
   }
 }
 
@@ -45,7 +45,7 @@ test "a finished poem can be read from its beginning, a verse at a time" (seed: 
   var all = positions(seed)
   var state = all.pop() else panic("there's no game")
   for first in 0..state.game.chain.verses.size {
-    expect_page(state, min(first, max(state.game.chain.verses.size - 4, 0)))
+    expect_page(state, min(first, max(state.game.chain.verses.size - 3, 0)))
     state.scroll(1)
   }
 }
@@ -53,7 +53,7 @@ test "a finished poem can be read from its beginning, a verse at a time" (seed: 
 test "your name is in gold, and no other poet's is" {
   for state in positions(1) {
     poem = state.game.chain
-    var frame = Frame.new((80, 4))
+    var frame = Frame.new((80, 5))
     _ = draw_verse(edit frame, 0, poem, poem.verses.size - 1)
     gold = frame.runs()[0].filter(each => each.style == paint.gold).map(each => each.text)
     expect gold.join("") == if poem.last().author == :you { "You" } else { "" }

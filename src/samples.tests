@@ -2,6 +2,8 @@
 import random
 import extra/tui { Frame }
 import ./app { App }
+import ./paint
+import ./score { Reason }
 
 // Returns the state after each step of a game in which the player chooses at random.
 pub fn positions(seed: u32) -> List<App> {
@@ -63,4 +65,19 @@ pub fn on_cards(row: Str) -> List<Text> {
 pub fn notes_on_cards(row: Str) -> List<Text> {
   bottoms = on_cards(row.replace("─", " "))
   bottoms.map(text => Text(text.trim_suffix("links").trim_suffix("avoid").trim()))
+}
+
+// Returns the reason that begins on the first of two rows. Other things may be beside its end.
+pub fn reason_on(rows: [Text]) -> Text {
+  "{rows[0]} {cells(rows[1], 0, paint.second_row_width)}".trim()
+}
+
+// Whether a screen has the whole of this reason, on one row or two.
+pub fn shows_reason(screen: Str, reason: Reason) -> Bool {
+  rows = screen.lines().map(line => Text(line))
+  for at, row in rows {
+    if row == "{reason}" or (at > 0 and reason_on(rows[at - 1..]) == "{reason}") { return true }
+  }
+
+  false
 }

@@ -6,7 +6,7 @@ import ./cards { Card }
 import ./chain { Seat }
 import ./game
 import ./rival
-import ./samples { positions }
+import ./samples { positions, shows_reason }
 import ./score
 import ./words
 
@@ -152,11 +152,11 @@ test "the game ends on the poem, where every line and every reason can be read" 
   player.play_to_the_end()
   poem = copy player.state.game.chain
   var seen = player.screen()
-  expect seen.contains("the prize") and seen.contains("Verses 1 to 4")
-  for _ in 0..5 { seen.add(player.press(" ")) }
+  expect seen.contains("the prize") and seen.contains("Verses 1 to 3")
+  for _ in 0..6 { seen.add("\n" + player.press(" ")) }
   for at, verse in poem.verses {
     expect words.lines_of(verse.cards).all(line => seen.contains(line))
-    expect at == 0 or seen.contains(paint.reason_text(poem.reason_at(at)))
+    expect at == 0 or shows_reason(seen, poem.reason_at(at))
   }
 
   expect player.press("\x1b").contains("The last cup has passed")
@@ -335,7 +335,7 @@ test "a verse that's too long for one row is shown whole, with its reason" {
   lines = ["last year's empty nest", "the river forgets its bridge", "the night's first firefly"]
   for line in lines { expect screen.contains(line) }
   expect screen.contains(
-    "+15 = 9 link Night Water Birds + 4 flow Birds Memory + 2 fresh Summer Memory"
+    "+15 = 9 link (Night Water Birds) + 4 flow (Birds Memory)\n+ 2 fresh (Summer Memory)"
   )
 }
 
@@ -347,13 +347,11 @@ fn expect_whole_verse(state: App) {
   expect screen.replace(" /\n", " / ").contains(words.lines_of(state.verse).join(" / "))
   expect screen.contains(state.notice)
   if state.verse.is_empty() { return }
-  expect screen.contains(
-    if poem.fault(state.verse) is some(fault) {
-      "{fault}"
-    } else {
-      paint.reason_text(score.reason_for(state.verse, poem.last().cards))
-    }
-  )
+  if poem.fault(state.verse) is some(fault) {
+    expect screen.contains("{fault}")
+  } else {
+    expect shows_reason(screen, score.reason_for(state.verse, poem.last().cards))
+  }
 }
 
 // Returns a card for each length that this line of a long verse can have.
