@@ -1,9 +1,10 @@
 // A game in progress. Every poet, human or not, changes it only through these moves.
 import random
 import ./arrange { is_drawn_from, makes_a_verse }
-import ./cards { Card }
+import ./cards { Card, Theme }
 import ./chain { Chain, Seat, Verse }
 import ./link { carries, is_allowed }
+import ./topics { follow_the_host }
 
 pub const cups = 5
 pub const breaths_per_cup = 6
@@ -48,6 +49,8 @@ pub type Game {
   pub readonly stream: List<Card>,
   pub readonly poets: [Poet; 4],
   pub readonly chain: Chain,
+  // One for each cup.
+  pub readonly topics: [Theme; 5],
   // Counted from 1.
   pub readonly cup: Size = 1,
   // The poet who has just drafted. It's their turn until they end it.
@@ -88,6 +91,8 @@ pub type Game {
   claim every pub method {
     if fails { identical(self, old self) }
   }
+
+  claim every pub method { @topics == old @topics }
 
 // The cups that a poet has answered so far, with a verse or by drinking.
 pub spec fn Game.answers_of(self, seat: Seat) -> Int {
@@ -140,6 +145,7 @@ fn leave_out(opening: [Card; 3], cards: [Card]) -> List<Card> {
 
 pub fn Game.new(seed: u32) -> Game {
   claim result.cup == 1 and result.turn() == :you and result.drafter is none
+  claim follow_the_host(result.topics, result.chain.last().cards)
   claim every poet in result.poets {
     poet.spent == 0 and not poet.has_answered and poet.hand.size == 3
   }
@@ -179,7 +185,9 @@ pub fn Game.new(seed: u32) -> Game {
   }
 
   proof the_host_can_be_followed(poem)
-  Game { deck, stream, poets, chain: poem }
+
+  // The topics are drawn last, so that they don't change the cards that a deal gives.
+  Game { deck, stream, poets, chain: poem, topics: topics.choose(opening, edit rng) }
 }
 
 proof fn the_host_can_be_followed(poem: Chain) {
@@ -192,6 +200,9 @@ proof fn the_host_can_be_followed(poem: Chain) {
 }
 
 pub fn Game.poet(self, seat: Seat) -> read Poet { @poets[Int(seat)] }
+
+// The present cup's topic.
+pub fn Game.topic(self) -> Theme { @topics[@cup - 1] }
 
 pub fn Poet.breaths_left(self) -> Int { breaths_per_cup - @spent }
 

@@ -1,4 +1,3 @@
-import ./cards { Theme }
 import ./link
 
 fn Game.draft_and_wait(edit self, seat: Seat, place: Size) {
@@ -14,6 +13,24 @@ test "the host's verses keep to one season" {
   for opening in openings {
     expect Theme.all.count(theme => theme.is_season and link.has_theme(opening, theme)) == 1
   }
+}
+
+test "the seasons go on from the host's, and any two other themes can come between them" {
+  var years = Set<List<Theme>>(), between = Set<(Theme, Theme)>()
+  for seed in 0..1000 {
+    game = Game.new(u32(seed))
+    [first, second, third, fourth, fifth] = game.topics
+    years.add([game.chain.last().cards[0].first, first, third, fifth])
+    between.add((second, fourth))
+  }
+
+  expect years.size == 4
+  expect years.has([:spring, :summer, :autumn, :winter])
+  expect years.has([:summer, :autumn, :winter, :spring])
+  expect years.has([:autumn, :winter, :spring, :summer])
+  expect years.has([:winter, :spring, :summer, :autumn])
+  expect between.size == 90
+  expect between.all(((one, other)) => one != other and not one.is_season and not other.is_season)
 }
 
 test "a card that's drafted leaves the stream, and the others float down" {
@@ -207,7 +224,7 @@ pub fn before_fireflies(
 
   poets[Int(Seat.you)].hand.insert(0, :fireflies)
   if is_cuckoo_left { deck.push(:cuckoo) }
-  Game { deck, stream, poets, chain, cup }
+  Game { deck, stream, poets, chain, topics: [:winter, :wind, :spring, :hills, :summer], cup }
 }
 
 test "a verse that nothing could follow ends the game, and no other cup floats or is drunk" {
@@ -222,4 +239,14 @@ test "play goes on while one card could link, even from the bottom of the deck" 
   var game = before_fireflies(3, is_cuckoo_left: true)
   game.recite(:you, [:fireflies])
   expect game.turn() == :komachi and not game.is_over()
+}
+
+// Returns a first turn of yours with this poem so far, this hand, and this topic for the cup. The
+// other cards are wherever deal 1 has them.
+pub fn position(poem: Chain, hand: [Card], topic: Theme) -> Game {
+  var game = Game.new(1)
+  game.chain = poem
+  game.poets[Int(Seat.you)].hand = copy hand
+  game.topics[0] = topic
+  game
 }

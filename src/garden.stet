@@ -1,10 +1,10 @@
-// The main screen. From the top, it has the last two verses, the stream, the four poets with their
-// cups, and the player's hand.
+// The main screen. From the top, it has the last two verses, the topics, the stream, the four poets
+// with their cups, and the player's hand.
 import extra/tui { Frame, Run }
 import ./app { App, Deed }
 import ./cards { Theme }
 import ./chain { Chain, Seat, Verse }
-import ./game { breaths_per_cup, cost_of, cups }
+import ./game { Game, breaths_per_cup, cost_of, cups }
 import ./keys { hand_keys }
 import ./link { has_theme }
 import ./paint { run }
@@ -18,6 +18,9 @@ const ripples = "~  ~~   ≈ ~    ~~~  ~   ≈~  "
 // Where the last verse begins. The longest line just fits on each side of it.
 const link_column = 40
 
+// Where the topics begin, on the water.
+const topics_column = 7
+
 // Where the parts of a poet's row begin. The longest deed ends at the edge of the screen.
 const score_column = 10
 const lane_column = 14
@@ -29,6 +32,7 @@ pub fn draw(edit frame: Frame, state: App, drift: Int) {
   // A tall terminal gets a blank row between the parts.
   gap = Int(frame.rows >= paint.height + 5)
   draw_chain(edit frame, gap, state.game.chain, state.game.is_over())
+  paint.put_right(edit frame, 6 + gap, cup_and_deal(state), paint.faint)
   draw_stream(edit frame, 7 + 2 * gap, state, drift)
   for seat in Seat.all {
     draw_poet(edit frame, 11 + 3 * gap + Int(seat), state, seat, drift)
@@ -87,13 +91,21 @@ fn draw_water(edit frame: Frame, column: Int, row: Int, cells: Int, drift: Int) 
 
 pub fn cup_and_deal(state: App) -> Text { "Cup {state.game.cup} of {cups} · deal {state.seed}" }
 
+fn draw_topics(edit frame: Frame, row: Int, current: Game) {
+  frame.put(topics_column, row, "  Topics:", paint.faint)
+  for at, topic in current.topics {
+    is_present = at + 1 == current.cup
+    frame.append(" {at + 1} {topic.title()} ", if is_present { paint.gold } else { paint.plain })
+    if is_present { frame.append("{paint.topic_mark} ", paint.gold) }
+  }
+}
+
 fn draw_stream(edit frame: Frame, row: Int, state: App, drift: Int) {
   current = state.game
   draw_water(edit frame, 0, row, paint.width, drift)
   frame.put(0, row, "near ", paint.water)
   paint.put_right(edit frame, row, " upstream", paint.water)
-  label = "  {cup_and_deal(state)}  "
-  frame.put((paint.width - tui.display_width(label)) / 2, row, label, paint.faint)
+  draw_topics(edit frame, row, current)
   you = current.poet(:you)
   for place, card in current.stream {
     edge = if current.is_over() {
@@ -106,7 +118,7 @@ fn draw_stream(edit frame: Frame, row: Int, state: App, drift: Int) {
       paint.Edge { note: "too far" }
     }
 
-    paint.card(edit frame, place, row + 1, card, edge, current.chain)
+    paint.card(edit frame, place, row + 1, card, edge, current)
   }
 }
 
@@ -168,6 +180,12 @@ fn draw_hand(edit frame: Frame, row: Int, state: App) {
     prompt(state),
     if state.game.turn() == :you { paint.gold } else { paint.faint },
   )
+
+  topic = state.game.topic()
+  if not state.game.is_over() and paint.standing(topic, state.game.chain) is :avoid {
+    paint.put_right(edit frame, row, " {topic.title()} is barred", paint.lacquer)
+  }
+
   for slot, card in state.game.poet(:you).hand {
     key = hand_keys[slot..slot + 1]
     edge = if state.game.is_over() {
@@ -178,7 +196,7 @@ fn draw_hand(edit frame: Frame, row: Int, state: App) {
       paint.Edge { key }
     }
 
-    paint.card(edit frame, slot, row + 1, card, edge, state.game.chain)
+    paint.card(edit frame, slot, row + 1, card, edge, state.game)
   }
 }
 

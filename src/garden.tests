@@ -1,5 +1,5 @@
 import ./cards { Card }
-import ./samples { cells, notes_on_cards, on_cards, positions, reason_on, rows_of }
+import ./samples { cells, expect_marks, notes_on_cards, on_cards, positions, reason_on, rows_of }
 
 test describe {
   Deed {}                                    => ""
@@ -112,6 +112,23 @@ fn expect_prompt(row: Str, state: App) {
   expect row.contains("Take ") == (is_free and has_time and current.may_draft(:you))
   expect row.contains("drink") == (current.turn() == :you and not has_time)
   expect row.contains("let go") == not is_free
+  expect row.contains(" {prompt(state)} ")
+}
+
+fn expect_topics(rows: [Text], state: App) {
+  (current, verses) = (state.game, state.game.chain.verses)
+  expect rows[6].ends_with(" Cup {current.cup} of 5 · deal {state.seed}")
+  expect rows[7].starts_with("near ") and rows[7].ends_with(" upstream") and rows[7].count("★") == 1
+  for at, topic in current.topics {
+    mark = if at + 1 == current.cup { "★" } else { "" }
+    expect rows[7].contains(" {at + 1} {topic.title()} {mark}")
+  }
+
+  present = current.topics[current.cup - 1]
+  expect_marks(rows[9], current.stream, present)
+  expect_marks(rows[17], current.poet(:you).hand, present)
+  is_barred = verses.size > 1 and themes_of(verses[verses.size - 2].cards).has(present)
+  expect rows[15].ends_with(" {present.title()} is barred") == (is_barred and not current.is_over())
 }
 
 fn expect_hand(rows: [Text], state: App) {
@@ -137,6 +154,7 @@ test "all through a game, the garden fits the screen and agrees with the game" (
   for state in positions(seed) {
     rows = rows_of((edit frame) => draw(edit frame, state, 0))
     expect_chain(rows, state.game.chain, state.game.is_over())
+    expect_topics(rows, state)
     expect_stream(rows, state)
     for seat in Seat.all { expect_poet(rows[11 + Int(seat)], state, seat) }
     expect_prompt(rows[15], state)

@@ -72,7 +72,7 @@ pub fn draw_rivals(edit frame: Frame, current: Game) {
     row = 2 + 6 * at
     paint.rule(edit frame, row, "{seat.title} {character}", paint.strong)
     for slot, card in current.poet(seat).hand {
-      paint.card(edit frame, slot, row + 2, card, paint.Edge {}, current.chain)
+      paint.card(edit frame, slot, row + 2, card, paint.Edge {}, current)
     }
   }
 

@@ -1,4 +1,4 @@
-import ./samples { on_cards, positions, rows_of }
+import ./samples { expect_marks, on_cards, positions, rows_of }
 
 test "each rival's own hand is shown under their name" (seed: u32) {
   for state in positions(seed) {
@@ -6,6 +6,7 @@ test "each rival's own hand is shown under their name" (seed: u32) {
     for seat in [Seat.komachi, :narihira, :shonagon] {
       at = rows.find_where(row => row.contains(seat.title)) else panic("a rival is missing")
       expect on_cards(rows[at + 2]) == state.game.poet(seat).hand.map(card => card.title())
+      expect_marks(rows[at + 3], state.game.poet(seat).hand, state.game.topics[state.game.cup - 1])
     }
   }
 }

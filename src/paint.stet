@@ -2,6 +2,7 @@
 import extra/tui { Frame, Run, Style }
 import ./cards { Card, Theme }
 import ./chain { Chain }
+import ./game { Game }
 import ./link { has_theme }
 import ./score { Reason }
 
@@ -22,6 +23,9 @@ pub const open = Style { color: :numbered(35), bold: true }
 pub const stale = Style { color: :numbered(167) }
 
 const card_width = 16
+
+// This marks the present topic, and the cards that have it.
+pub const topic_mark = "★"
 
 pub fn run(text: Str, style: Style = plain) -> Run { Run { text, style } }
 
@@ -79,9 +83,9 @@ pub fn standing(theme: Theme, poem: Chain) -> Standing {
 pub data Edge { key: Text = "", note: Text = "", style: Style = faint }
 
 // Draws a card three rows high, in one of the five slots across the screen.
-pub fn card(edit frame: Frame, slot: Int, row: Int, image: Card, edge: Edge, poem: Chain) {
+pub fn card(edit frame: Frame, slot: Int, row: Int, image: Card, edge: Edge, current: Game) {
   column = slot * card_width
-  (first, second) = (standing(image.first, poem), standing(image.second, poem))
+  (first, second) = (standing(image.first, current.chain), standing(image.second, current.chain))
   frame.put_row(column, row, [
     run("╭", edge.style),
     run(if edge.key.is_empty() { "" } else { "{edge.key} " }, gold),
@@ -93,6 +97,7 @@ pub fn card(edit frame: Frame, slot: Int, row: Int, image: Card, edge: Edge, poe
     run(image.first.title(), first.style),
     run(" "),
     run(image.second.title(), second.style),
+    run(if image.has(current.topic()) { " {topic_mark}" } else { "" }, gold),
   ])
 
   frame.put(column, row + 2, "╰{"─".repeat(card_width - 2)}", edge.style)

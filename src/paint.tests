@@ -1,12 +1,20 @@
-fn drawn(image: Card) -> Text {
-  var frame = Frame.new((card_width, 4)), poem = Chain.new([:hazy_moon, :petal_raft])
+import ./game
+
+// Spring, Night and Water have to be left behind, Travel and Love are open.
+fn sample() -> Game {
+  var poem = Chain.new([:hazy_moon, :petal_raft])
   poem.add(:you, [:ferry, :parting])
-  card(edit frame, 0, 0, image, Edge { key: "2", note: "2 breaths" }, poem)
+  game.position(poem, [], :night)
+}
+
+fn drawn(image: Card, current: Game) -> Text {
+  var frame = Frame.new((card_width, 4))
+  card(edit frame, 0, 0, image, Edge { key: "2", note: "2 breaths" }, current)
   frame.text()
 }
 
 test "a card shows its key, its themes and its note" {
-  expect drawn(:homecoming).trim_end() == """
+  expect drawn(:homecoming, sample()).trim_end() == """
     ╭2 Homecoming
     │Travel Home
     ╰2 breaths links
@@ -14,10 +22,13 @@ test "a card shows its key, its themes and its note" {
 }
 
 test "every card fits in its slot, and is marked by what it would do" {
+  topic = each(Theme.all)
+  current = game.position(sample().chain, [], topic)
   for image in Card.all {
-    text = drawn(image)
+    text = drawn(image, current)
     looks_back = image.has(:spring) or image.has(:night) or image.has(:water)
-    expect text.contains("╭2 {image.title()}\n│{image.first.title()} {image.second.title()}\n")
+    expect text.contains("╭2 {image.title()}\n│{image.first.title()} {image.second.title()}")
+    expect text.contains("★") == image.has(topic)
     expect text.contains(" avoid") == looks_back
     expect text.contains(" links") == (not looks_back and (image.has(:travel) or image.has(:love)))
   }
@@ -55,9 +66,8 @@ test "a reason fits on its two rows, for any verse made of the longest themes" {
 }
 
 test "each theme on a card has its own color" {
-  var frame = Frame.new((card_width, 4)), poem = Chain.new([:hazy_moon, :petal_raft])
-  poem.add(:you, [:ferry, :parting])
-  card(edit frame, 0, 0, :long_wait, Edge {}, poem)
+  var frame = Frame.new((card_width, 4))
+  card(edit frame, 0, 0, :long_wait, Edge {}, sample())
   runs = frame.runs()[1]
   expect runs.has(run("Night", stale)) and runs.has(run("Love", open))
 }

@@ -2,6 +2,7 @@
 import random
 import extra/tui { Frame }
 import ./app { App }
+import ./cards { Card, Theme }
 import ./paint
 import ./score { Reason }
 
@@ -65,6 +66,11 @@ pub fn on_cards(row: Str) -> List<Text> {
 pub fn notes_on_cards(row: Str) -> List<Text> {
   bottoms = on_cards(row.replace("─", " "))
   bottoms.map(text => Text(text.trim_suffix("links").trim_suffix("avoid").trim()))
+}
+
+// Just the cards that have the topic are marked, on their middle row.
+pub fn expect_marks(row: Str, cards: [Card], topic: Theme) {
+  expect on_cards(row).map(text => text.ends_with("★")) == cards.map(card => card.has(topic))
 }
 
 // Returns the reason that begins on the first of two rows. Other things may be beside its end.

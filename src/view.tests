@@ -329,6 +329,20 @@ test "a larger terminal shows all the same rows" {
   }
 }
 
+test "deal 39 has the cards that it always had, and shows its topics from the first turn" {
+  var player = Player.new(39)
+  screen = player.screen()
+  rows = screen.lines()
+  expect rows[7].contains("Topics: 1 Summer ★  2 ")
+  expect rows[7].contains(" 3 Autumn  4 ") and rows[7].contains(" 5 Winter ")
+  expect samples.on_cards(rows[8])
+    == ["1 Silver grass", "2 Lotus", "3 Name in sand", "4 Snow tracks", "5 Moonrise"]
+  expect samples.on_cards(rows[9])[1] == "Summer Temple ★"
+  expect samples.on_cards(rows[16]) == ["a Empty nest", "b Lost bridge", "c Fireflies"]
+  expect samples.on_cards(rows[17]) == ["Birds Memory", "Water Memory", "Summer Night ★"]
+  expect samples.on_cards(rows[18])[2].ends_with("links")
+}
+
 test "a verse that's too long for one row is shown whole, with its reason" {
   var player = Player.new(39)
   screen = player.press("\t")

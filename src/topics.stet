@@ -1,0 +1,42 @@
+// The theme that each of the five cups carries.
+import random
+import ./cards { Card, Theme }
+import ./link { carries, has_theme }
+
+const seasons = [Theme.spring, :summer, :autumn, :winter]
+const other_themes = Theme.all.filter(theme => not theme.is_season)
+
+spec fn is_next_season(season: Theme, next: Theme) -> Bool {
+  (season, next) is (:spring, :summer)
+    | (:summer, :autumn)
+    | (:autumn, :winter)
+    | (:winter, :spring)
+}
+
+// Cups 1, 3 and 5 go on through the year from the host's season, with two other themes between.
+pub spec fn follow_the_host(topics: [Theme; 5], opening: [Card]) -> Bool {
+  (any season in Theme.all {
+    carries(opening, season) and is_next_season(season, topics[0])
+  })
+    and is_next_season(topics[0], topics[2])
+    and is_next_season(topics[2], topics[4])
+    and not topics[1].is_season
+    and not topics[3].is_season
+    and topics[1] != topics[3]
+}
+
+pub fn choose(opening: [Card], edit rng: random.Rng) -> [Theme; 5] {
+  claim follow_the_host(result, opening)
+
+  host = seasons.find_where(season => has_theme(opening, season))
+    else panic("the host's verse has a season")
+  second = rng.below(other_themes.size)
+  fourth = (second + 1 + rng.below(other_themes.size - 1)) % other_themes.size
+  [
+    seasons[(host + 1) % 4],
+    other_themes[second],
+    seasons[(host + 2) % 4],
+    other_themes[fourth],
+    seasons[(host + 3) % 4],
+  ]
+}
