@@ -1,6 +1,6 @@
 // The poem so far, and who wrote each verse.
 import ./arrange
-import ./cards { Card }
+import ./cards { Card, Theme }
 import ./link { Fault, is_allowed }
 import ./score { Reason, names_the_themes, points_by_the_rules }
 
@@ -11,8 +11,13 @@ pub table Seat | title: Str {
   shonagon     | "Shonagon"
 }
 
-// The host's opening verse has no author.
-pub data Verse { author: Seat?, cards: List<Card> }
+// Cups are counted from 1.
+pub data Cup { number: Size, topic: Theme }
+
+pub fn Cup.title(self) -> Text { "Cup {@number}: {@topic.title()}" }
+
+// The host's opening verse has no author, and answers no cup.
+pub data Verse { author: Seat?, cards: List<Card>, cup: Cup? }
 
 pub fn Verse.signature(self) -> Str {
   if @author is some(seat) { seat.title } else { "The host" }
@@ -28,7 +33,7 @@ pub type Chain { pub readonly verses: List<Verse> } where verses.size >= 1
   }
 
 pub fn Chain.new(take opening: List<Card>) -> Chain {
-  Chain { verses: [Verse { author: none, cards: opening }] }
+  Chain { verses: [Verse { author: none, cards: opening, cup: none }] }
 }
 
 // The verse that the next one has to link to.
@@ -53,12 +58,19 @@ pub fn Chain.fault(self, cards: [Card]) -> Fault? {
   link.fault(cards, @last().cards, @before_last())
 }
 
-pub fn Chain.add(edit self, author: Seat, cards: [Card]) {
+pub fn Chain.add(edit self, author: Seat, cards: [Card], cup: Cup) {
   claim succeeds == is_allowed(cards, (old self).last().cards, (old self).before_last())
-  claim @verses == if succeeds { old @verses + [Verse { author, cards }] } else { old @verses }
+  claim @verses == if succeeds { old @verses + [Verse { author, cards, cup }] } else { old @verses }
 
   if @fault(cards) is some(fault) { fail fault }
-  @verses.push(Verse { author, cards })
+  @verses.push(Verse { author, cards, cup })
+}
+
+// Returns the cup whose first verse this is, if there is one.
+pub fn Chain.cup_beginning_at(self, at: Size) -> Cup? {
+  require at < @verses.size
+
+  if at > 0 and @verses[at].cup != @verses[at - 1].cup { @verses[at].cup } else { none }
 }
 
 pub fn Chain.unrecited(self) -> List<Card> {

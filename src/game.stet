@@ -2,7 +2,7 @@
 import random
 import ./arrange { is_drawn_from, makes_a_verse }
 import ./cards { Card, Theme }
-import ./chain { Chain, Seat, Verse }
+import ./chain { Chain, Cup, Seat, Verse }
 import ./link { carries, is_allowed }
 import ./topics { follow_the_host }
 
@@ -383,6 +383,7 @@ spec fn leaves_other_cards(seat: Seat, was: Game, now: Game) -> Bool {
 
 // Answers this cup with a verse from the poet's hand.
 pub fn Game.recite(edit self, seat: Seat, verse: [Card]) {
+  spec answered = Cup { number: old @cup, topic: (old @topics)[old @cup - 1] }
   claim succeeds
     == ((old self).turn() == seat
       and holds_all((old self).poet(seat).hand, verse)
@@ -393,7 +394,7 @@ pub fn Game.recite(edit self, seat: Seat, verse: [Card]) {
   }
 
   claim if succeeds {
-    @chain.verses == old @chain.verses + [Verse { author: seat, cards: verse }]
+    @chain.verses == old @chain.verses + [Verse { author: seat, cards: verse, cup: answered }]
   }
 
   claim if succeeds { is_answer_by(seat, old self, self) }
@@ -402,7 +403,7 @@ pub fn Game.recite(edit self, seat: Seat, verse: [Card]) {
 
   if @turn() != seat { fail Refusal.not_your_turn }
   rest = without(@poet(seat).hand, verse) else fail Refusal.no_such_card
-  @chain.add(seat, verse)
+  @chain.add(seat, verse, Cup { number: @cup, topic: @topic() })
   @is_chain_dead = @chain.is_dead()
   @poets[Int(seat)].hand = rest
   @drafter = none

@@ -1,3 +1,4 @@
+import ./chain { first_cup }
 import ./link
 
 fn Game.draft_and_wait(edit self, seat: Seat, place: Size) {
@@ -102,7 +103,8 @@ fn game_holding(card: Card) -> Game {
 test "a verse moves its cards from the hand to the chain, and ends that poet's part in the cup" {
   var game = game_holding(:ferry)
   game.recite(:you, [:ferry])
-  expect game.chain.last() == Verse { author: :you, cards: [:ferry] }
+  cup = Cup { number: 1, topic: :summer }
+  expect game.chain.last() == Verse { author: :you, cards: [:ferry], cup }
   expect not game.poet(:you).hand.has(:ferry) and game.poet(:you).hand.size == 2
   for rival in [Seat.komachi, :narihira, :shonagon] { game.draft_and_wait(rival, 4) }
   expect game.turn() == :komachi
@@ -209,10 +211,10 @@ pub fn before_fireflies(
   have_rivals_answered: Bool = false,
 ) -> Game {
   var chain = Chain.new([:silver_grass, :wild_geese, :gulls])
-  chain.add(:komachi, [Card.cuckoo, :wind_chime, :lotus][Int(is_cuckoo_left)..])
-  chain.add(:narihira, [:bamboo_blinds, :summer_grass])
-  chain.add(:you, [:exile])
-  chain.add(:shonagon, [:hazy_moon, :waterfall, :parting])
+  chain.add(:komachi, [Card.cuckoo, :wind_chime, :lotus][Int(is_cuckoo_left)..], first_cup)
+  chain.add(:narihira, [:bamboo_blinds, :summer_grass], first_cup)
+  chain.add(:you, [:exile], first_cup)
+  chain.add(:shonagon, [:hazy_moon, :waterfall, :parting], first_cup)
   placed = chain.verses.flat_map(verse => verse.cards) + [:fireflies, :cuckoo]
   var deck = Card.all.filter(card => not placed.has(card))
   stream = deal(edit deck, 5)
@@ -249,4 +251,11 @@ pub fn position(poem: Chain, hand: [Card], topic: Theme) -> Game {
   game.poets[Int(Seat.you)].hand = copy hand
   game.topics[0] = topic
   game
+}
+
+// Plays a turn in which the poet takes the nearest card, and drinks the cup if it has arrived.
+pub fn dawdle(edit game: Game, seat: Seat) {
+  hand = copy game.poet(seat).hand
+  game.draft(seat, 0, if hand.size == hand_limit { hand.first() } else { none })
+  if game.poet(seat).is_out_of_time() { game.drink(seat) } else { game.wait(seat) }
 }

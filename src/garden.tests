@@ -1,3 +1,4 @@
+import ./chain { first_cup }
 import ./cards { Card }
 import ./samples { cells, expect_marks, notes_on_cards, on_cards, positions, reason_on, rows_of }
 
@@ -173,7 +174,7 @@ test "every line of every card fits in its half of the screen" {
 
 test "the longest list of themes to leave behind stays clear of those to link to" {
   var poem = Chain.new([:exile, :ginkgo_leaves, :fishing_boats])
-  poem.add(:you, [:heron])
+  poem.add(:you, [:heron], first_cup)
   rows = rows_of((edit frame) => draw_chain(edit frame, 0, poem))
   expect rows[4] == "Autumn Night Water Travel Temple Memory Birds~"
 }

@@ -1,9 +1,10 @@
+import ./chain { first_cup }
 import ./game
 
 // Spring, Night and Water have to be left behind, Travel and Love are open.
 fn sample() -> Game {
   var poem = Chain.new([:hazy_moon, :petal_raft])
-  poem.add(:you, [:ferry, :parting])
+  poem.add(:you, [:ferry, :parting], first_cup)
   game.position(poem, [], :night)
 }
 

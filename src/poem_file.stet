@@ -7,7 +7,8 @@ const author_column = 42
 
 fn text_of(poem: Chain, seed: u32) -> Text {
   var text = "Before the Cup Arrives\nLinked verse from the garden stream, deal {seed}\n"
-  for verse in poem.verses {
+  for at, verse in poem.verses {
+    if poem.cup_beginning_at(at) is some(cup) { text.add("\n-- {cup.title()} --\n") }
     var lines = words.lines_of(verse.cards)
     edit final = lines[lines.size - 1]
     final = final.pad_end(author_column) + verse.signature()

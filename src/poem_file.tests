@@ -1,17 +1,19 @@
 import sim
 import system { FakeDisk }
 import tasks
+import ./chain { Cup }
 
 with Fs, Disk, FileInfo, FileControl = FakeDisk.new()
 
 fn sample() -> Chain {
   var poem = Chain.new([:hazy_moon, :petal_raft, :heron])
-  poem.add(:komachi, [:ferry, :parting])
-  poem.add(:you, [:homecoming])
+  poem.add(:komachi, [:ferry, :parting], Cup { number: 1, topic: :summer })
+  poem.add(:you, [:homecoming], Cup { number: 1, topic: :summer })
+  poem.add(:you, [:persimmons], Cup { number: 3, topic: :autumn })
   poem
 }
 
-test "the file has every verse in order, signed by its poet" {
+test "the file has every verse in order, signed by its poet, under the cup that it answered" {
   expect save(sample(), 7) == "poem-7.txt"
   expect io.read_text("poem-7.txt") == """
     Before the Cup Arrives
@@ -21,10 +23,16 @@ test "the file has every verse in order, signed by its poet" {
     fallen petals dam the brook
     a wading heron                            The host
 
+    -- Cup 1: Summer --
+
     the ferryman leans and poles
     you look back once from the road          Komachi
 
     the horse knows the way back home         You
+
+    -- Cup 3: Autumn --
+
+    persimmons dry by the door                You
 
     """
 }

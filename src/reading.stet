@@ -21,8 +21,16 @@ pub fn draw(edit frame: Frame, state: App) {
     paint.put_right(edit frame, 2, " {why_it_ended_early}", paint.gold)
   }
 
+  // The row above each verse is blank, unless a cup's verses begin there.
   var row = 3
-  for at in state.first_shown..end { row = draw_verse(edit frame, row, poem, at) + 1 }
+  for at in state.first_shown..end {
+    if poem.cup_beginning_at(at) is some(cup) {
+      paint.rule(edit frame, row, cup.title(), paint.strong)
+    }
+
+    row = draw_verse(edit frame, row + 1, poem, at)
+  }
+
   if state.notice.is_empty() and state.saved_as is some(name) {
     frame.put(0, frame.rows - 2, "Saved as {name}", paint.open)
   }

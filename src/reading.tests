@@ -21,15 +21,30 @@ fn expect_verse(rows: [Text], poem: Chain, at: Size) {
   expect rows[verse.cards.size..].join(" ") == reason
 }
 
+fn mark_before(state: App, at: Size) -> Text {
+  verses = state.game.chain.verses
+  number = verses[at].cup?.number else return ""
+  if verses[..at].any(verse => verse.cup?.number == number) { return "" }
+  "Cup {number}: {state.game.topics[number - 1].title()}"
+}
+
 fn expect_page(state: App, first: Size) {
   poem = state.game.chain
   rows = rows_of((edit frame) => draw(edit frame, state))
   expect_standings(rows[1], state)
   end = min(first + 3, poem.verses.size)
   expect rows[2].contains(" Verses {first + 1} to {end} of {poem.verses.size} ")
-  blocks = rows[3..].split_where(row => row.is_empty()).filter(block => not block.is_empty())
-  expect blocks.size == end - first
-  for at, block in blocks { expect_verse(block, poem, first + at) }
+  var row = 3
+  for at in first..end {
+    expect rows[row].replace("─", "").trim() == mark_before(state, at)
+    size = rows[row + 1..].find_where(each => each.is_empty() or each.starts_with("─"))
+      else panic("the page has no end")
+    expect_verse(rows[row + 1..row + 1 + size], poem, at)
+    row += 1 + size
+  }
+
+  // The last row before the keys is kept for a notice.
+  expect row <= 22 and rows[row..].all(each => each.is_empty())
 }
 
 test "an unfinished poem opens at its end, with everyone's own score" (seed: u32) {

@@ -519,3 +519,27 @@ test "a rival's verse can end the game early too, while you're arranging your ow
   expect player.let_pass(1s).contains("No card is left that can link")
   player.expect_finished_garden()
 }
+
+test "a cup that everyone drinks has no mark, and each other's comes just before its first verse" {
+  var current = game.Game.new(39), expected = List<Text>()
+  while current.turn() is some(seat) {
+    (cup, verses) = (current.cup, current.chain.verses.size)
+    if cup == 3 { game.dawdle(edit current, seat) } else { _ = rival.take_turn(edit current, seat) }
+    mark = "Cup {cup}: {current.topics[cup - 1].title()}"
+    if current.chain.verses.size > verses {
+      expected.push_unique(mark)
+      expected.push(words.lines_of(current.chain.last().cards)[0])
+    }
+  }
+
+  expected.insert(0, "a hazy spring moon")
+  expect expected.filter(line => line.starts_with("Cup"))
+    == ["Cup 1: Summer", "Cup 2: Love", "Cup 4: Travel", "Cup 5: Winter"]
+
+  var player = Player.of(current), page = player.press("s")
+  for _ in 0..current.chain.verses.size { page.add("\n" + player.press("\x1b[B")) }
+  for text in [page, io.read_text("poem-1.txt")] {
+    places = expected.map(line => text.find_bytes(line) else panic("{line} is missing"))
+    expect places.is_sorted() and not text.contains("Cup 3:")
+  }
+}
