@@ -5,7 +5,7 @@ const last: List<Card> = [:ferry, :parting]
 
 test "it finds the order that flows" {
   found = best([:gulls, :owl, :sparrows, :open_door], last, before)
-  expect found == Arrangement { cards: [:open_door, :sparrows, :gulls], points: 12 }
+  expect found == Arrangement { cards: [:open_door, :sparrows, :gulls], points: 15 }
 }
 
 expect best([:gulls, :owl, :heron], last, before) is none

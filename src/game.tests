@@ -229,6 +229,17 @@ pub fn before_fireflies(
   Game { deck, stream, poets, chain, topics: [:winter, :wind, :spring, :hills, :summer], cup }
 }
 
+// The same without Cuckoo, but it's Komachi who holds Fireflies. She's on her last breath, and
+// can't use the card within her reach.
+pub fn before_komachi_recites_fireflies() -> Game {
+  var game = before_fireflies(3, is_cuckoo_left: false, have_rivals_answered: true)
+  game.poets.swap(Int(Seat.you), Int(Seat.komachi))
+  game.poets[Int(Seat.komachi)].spent = 5
+  game.deck.append(game.poets[Int(Seat.komachi)].hand.split_off(1))
+  game.stream.reverse()
+  game
+}
+
 test "a verse that nothing could follow ends the game, and no other cup floats or is drunk" {
   var game = before_fireflies(3, is_cuckoo_left: false, have_rivals_answered: each(false, true))
   game.recite(:you, [:fireflies])

@@ -202,7 +202,7 @@ fn draw_hand(edit frame: Frame, row: Int, state: App) {
 
 // Shows the verse that's being arranged, and under it what it would score or why it can't be
 // recited, or at the end who won. A long verse has its last line on a second row, which it shares
-// with any notice.
+// with any notice, and a long reason shares its second row with the measure.
 fn draw_your_verse(edit frame: Frame, row: Int, state: App) {
   poem = state.game.chain
   lines = words.lines_of(state.verse)
@@ -212,6 +212,10 @@ fn draw_your_verse(edit frame: Frame, row: Int, state: App) {
   } else {
     frame.put(0, row, "{lines[..lines.size - 1].join(" / ")} /", paint.verse)
     frame.put(0, row + 1, lines[lines.size - 1], paint.verse)
+  }
+
+  if not state.game.is_over() and score.measure_after(poem.last().cards) is some(cards) {
+    paint.put_right(edit frame, row + 3, "{cards} cards would be in measure", paint.plain)
   }
 
   if state.game.is_over() {

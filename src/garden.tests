@@ -149,6 +149,9 @@ fn expect_hand(rows: [Text], state: App) {
   if not state.verse.is_empty() {
     expect reason_on(rows[21..]) == "{score.reason_for(state.verse, state.game.chain.last().cards)}"
   }
+
+  cards = if state.game.chain.last().cards.size == 3 { 2 } else { 3 }
+  expect cells(rows[22], 49, 80) == "{cards} cards would be in measure"
 }
 
 test "all through a game, the garden fits the screen and agrees with the game" (seed: u32) {

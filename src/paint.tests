@@ -37,8 +37,10 @@ test "every card fits in its slot, and is marked by what it would do" {
 
 test "a long reason breaks before a term" {
   reason = score.reason_for([:exile, :mossy_grave, :ginkgo_leaves], [:last_cricket, :parting])
-  expect reason_rows(reason)
-    == ["+16 = 9 link (Autumn Travel Memory) + 6 flow (Travel Memory Temple)", "+ 1 fresh (Temple)"]
+  expect reason_rows(reason) == [
+    "+25 = 9 link (Autumn Travel Memory) + 9 measure + 6 flow (Travel Memory Temple)",
+    "+ 1 fresh (Temple)",
+  ]
 }
 
 fn expect_whole(reason: Reason) {
@@ -48,6 +50,7 @@ fn expect_whole(reason: Reason) {
 }
 
 test "a reason fits on its two rows, for any verse made of the longest themes" {
+  is_in_measure = each(false, true)
   longest = [Theme.autumn, :travel, :temple, :memory, :night, :water]
   images = Card.all.filter(image => longest.has(image.first) and longest.has(image.second))
   for one in images {
@@ -59,7 +62,12 @@ test "a reason fits on its two rows, for any verse made of the longest themes" {
         // Where it breaks depends on how many of its themes link.
         themes = found.links + found.fresh
         for fresh in 1..themes.size {
-          expect_whole(Reason { ..found, links: themes[fresh..], fresh: themes[..fresh] })
+          expect_whole(Reason {
+            ..found,
+            links: themes[fresh..],
+            fresh: themes[..fresh],
+            is_in_measure,
+          })
         }
       }
     }

@@ -43,7 +43,7 @@ test "a pick is only said to be aimed at you if it cost the rival something" {
 }
 
 test "a rival isn't eyeing you when it takes the card that it wanted anyway" {
-  var state = Game.new(15)
+  var state = Game.new(10)
   _ = take_turn(edit state, :you)
   all = candidates(sight_of(state, :komachi), temper_of(:komachi))
   plan = take_turn(edit state, :komachi)

@@ -9,6 +9,8 @@ pub const fresh_points = 1
 pub data Reason {
   // The themes that the verse shares with the last verse.
   links: List<Theme>,
+  // A verse that's in measure earns its link points a second time.
+  is_in_measure: Bool,
   // For each image that shares a theme with the image just before it, that theme. The first image
   // comes after the last verse's final one.
   flows: List<Theme>,
@@ -43,9 +45,16 @@ spec fn flow_themes(verse: [Card], last: [Card]) -> [Theme] {
   range_list(0, verse.size).filter_map(at => flow_theme_at(verse, last, at))
 }
 
+// Long and short alternate. A single line is never in measure.
+spec fn alternates(verse: [Card], last: [Card]) -> Bool {
+  (verse.size == 2 and last.size == 3) or (verse.size == 3 and 1 <= last.size <= 2)
+}
+
 pub spec fn points_by_the_rules(verse: [Card], last: [Card]) -> Int {
   opaque
-  3 * Theme.all.count(theme => carries(verse, theme) and carries(last, theme))
+  linking = 3 * Theme.all.count(theme => carries(verse, theme) and carries(last, theme))
+  linking
+    + (if alternates(verse, last) { linking } else { 0 })
     + 2 * range_list(0, verse.size).count(at => flows_at(verse, last, at))
     + Theme.all.count(theme => carries(verse, theme) and not carries(last, theme))
 }
@@ -81,26 +90,44 @@ fn flows_of(verse: [Card], last: [Card]) -> List<Theme> {
   flows
 }
 
+// Returns how many cards a verse needs to be in measure after `last`.
+pub fn measure_after(last: [Card]) -> Size? {
+  match last.size {
+    1 | 2 => 3
+    3 => 2
+    else => none
+  }
+}
+
 pub fn reason_for(verse: [Card], last: [Card]) -> Reason {
   claim result.points() == points_by_the_rules(verse, last)
   claim names_the_themes(result, verse, last)
 
   Reason {
     links: Theme.all.filter(theme => has_theme(verse, theme) and has_theme(last, theme)),
+    is_in_measure: verse.size == measure_after(last),
     flows: flows_of(verse, last),
     fresh: Theme.all.filter(theme => has_theme(verse, theme) and not has_theme(last, theme)),
   }
 }
 
-pub fn Reason.points(self) -> Int {
-  link_points * @links.size + flow_points * @flows.size + fresh_points * @fresh.size
+fn Reason.measure_points(self) -> Int {
+  if @is_in_measure { link_points * @links.size } else { 0 }
 }
 
-// As in "+7 = 3 link (Love) + 2 flow (Love) + 2 fresh (Home Memory)".
+pub fn Reason.points(self) -> Int {
+  link_points * @links.size
+    + @measure_points()
+    + flow_points * @flows.size
+    + fresh_points * @fresh.size
+}
+
+// As in "+10 = 3 link (Love) + 3 measure + 2 flow (Love) + 2 fresh (Home Memory)".
 pub Reason is Shown {
   fn text(self) -> Text {
     terms = [
       term("link", link_points, @links),
+      if @is_in_measure { "{@measure_points()} measure" } else { none },
       term("flow", flow_points, @flows),
       term("fresh", fresh_points, @fresh),
     ]

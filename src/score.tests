@@ -8,9 +8,18 @@ expect shown([:heron]) == "+4 = 3 link (Water) + 1 fresh (Birds)"
 
 test "the order of the images decides the flow" {
   expect shown([:open_door, :sparrows, :heron])
-    == "+14 = 6 link (Water Love) + 6 flow (Love Home Birds) + 2 fresh (Home Birds)"
+    == "+20 = 6 link (Water Love) + 6 measure + 6 flow (Love Home Birds) + 2 fresh (Home Birds)"
   expect shown([:heron, :open_door, :sparrows])
-    == "+10 = 6 link (Water Love) + 2 flow (Home) + 2 fresh (Home Birds)"
+    == "+16 = 6 link (Water Love) + 6 measure + 2 flow (Home) + 2 fresh (Home Birds)"
+}
+
+test "only two cards after three, or three after one or two, earn their link points again" {
+  (size, last_size) = (each(1..=3), each(1..=3))
+  reason =
+    reason_for([Card.heron, :gulls, :sparrows][..size], [Card.ferry, :parting, :exile][..last_size])
+  is_in_measure = (size, last_size) is (2, 3) | (3, 1) | (3, 2)
+  expect "{reason}".contains("= 3 link (Water) + 3 measure + ") == is_in_measure
+  expect "{reason}".contains("measure") == is_in_measure
 }
 
 test "a theme on two images links once" {

@@ -93,13 +93,13 @@ test "reaching upstream brings the cup closer" {
 
 test "a verse shows its words and its reason, before and after it's recited" {
   var player = Player.new(1)
-  reason = "+9 = 3 link (Birds) + 4 flow (Birds Travel) + 2 fresh (Hills Travel)"
+  reason = "+12 = 3 link (Birds) + 3 measure + 4 flow (Birds Travel)\n+ 2 fresh (Hills Travel)"
   screen = player.press("2ad")
   expect screen.contains("a rooster wakes the whole inn / past this peak, another peak")
   expect screen.contains(reason)
   recited = player.press("\r")
   expect recited.contains("Link to · You") and recited.contains("Leave behind · The host")
-  expect recited.contains(reason) and recited.contains("took High pass, recited +9")
+  expect recited.contains(reason) and recited.contains("took High pass, recited +12")
   expect recited.contains("Hills~ Travel~")
 }
 
@@ -114,7 +114,7 @@ test "a verse that doesn't link is refused, with the reason" {
 test "Tab arranges the best verse" {
   var player = Player.new(1)
   _ = player.press("2\t")
-  expect player.state.verse == [:inn_rooster, :high_pass, :frosty_stars]
+  expect player.state.verse == [:inn_rooster, :high_pass]
 }
 
 test "rivals move one at a time, after a pause" {
@@ -333,6 +333,7 @@ test "deal 39 has the cards that it always had, and shows its topics from the fi
   var player = Player.new(39)
   screen = player.screen()
   rows = screen.lines()
+  expect screen.contains("2 cards would be in measure")
   expect rows[7].contains("Topics: 1 Summer ★  2 ")
   expect rows[7].contains(" 3 Autumn  4 ") and rows[7].contains(" 5 Winter ")
   expect samples.on_cards(rows[8])
@@ -345,7 +346,7 @@ test "deal 39 has the cards that it always had, and shows its topics from the fi
 
 test "a verse that's too long for one row is shown whole, with its reason" {
   var player = Player.new(39)
-  screen = player.press("\t")
+  screen = player.press("abc")
   lines = ["last year's empty nest", "the river forgets its bridge", "the night's first firefly"]
   for line in lines { expect screen.contains(line) }
   expect screen.contains(
@@ -399,15 +400,40 @@ test "the longest lines are shown whole, with their reason or refusal, after any
   }
 }
 
-test "Shonagon recites the verse that she holds when her cup arrives" {
-  var player = Player.new(85)
-  for typed in ["1 ", "1 ", "1a ", "1a ", "1a "] {
-    _ = player.press(typed)
-    player.hurry_rivals()
+// Returns a deal after these turns. Each has the place that's drafted from, any card that's let go,
+// and any verse.
+fn replayed(seed: u32, turns: [(Size, Card?, List<Card>)]) -> game.Game {
+  var current = game.Game.new(seed)
+  for (place, released, verse) in turns {
+    seat = current.turn() else panic("the game is over")
+    current.draft(seat, place, released)
+    if verse.is_empty() { current.wait(seat) } else { current.recite(seat, verse) }
   }
 
-  expect player.screen().contains("took Dewy sandals, recited +11")
-  expect Seat.all.map(seat => player.state.game.chain.points_of(seat)) == [0, 15, 12, 11]
+  current
+}
+
+test "Shonagon recites the verse that she holds when her cup arrives" {
+  var current = replayed(85, [
+    (0, none, []),
+    (0, none, []),
+    (0, none, [:wind_chime, :white_sail, :waterfall]),
+    (0, none, []),
+    (0, none, []),
+    (4, none, [:well_bucket, :summer_grass, :ruined_fort]),
+    (0, none, []),
+  ])
+
+  for (place, released) in [(0, Card.far_flute), (1, :cuckoo)] {
+    game.dawdle(edit current, :you)
+    current.draft(:shonagon, place, released)
+    current.wait(:shonagon)
+  }
+
+  game.dawdle(edit current, :you)
+  var player = Player.of(current)
+  expect player.press(" ").contains("took Dewy sandals, recited +12")
+  expect Seat.all.map(seat => player.state.game.chain.points_of(seat)) == [0, 15, 12, 12]
   expect player.state.game.poet(:shonagon).cups_drunk == 0
 }
 
@@ -418,20 +444,20 @@ fn Player.row_of(edit self, seat: Seat) -> Text {
 }
 
 test "a rival who aims at you and recites is shown to have done both" {
-  var player = Player.new(13)
+  var player = Player.new(34)
   _ = player.press("1 ")
   player.hurry_rivals()
-  expect player.row_of(:komachi).ends_with("took Inn rooster, recited +14")
-  expect player.row_of(:narihira).ends_with("took Well bucket")
-  expect player.row_of(:shonagon).ends_with("took Torn screen, recited +11, eyeing you")
+  expect player.row_of(:komachi).ends_with("took Homecoming, recited +16")
+  expect player.row_of(:narihira).ends_with("took White sail")
+  expect player.row_of(:shonagon).ends_with("took Doorpost, recited +6, eyeing you")
 }
 
 test "after the end, the garden says who won, and doesn't ask for a verse" {
   var player = Player.new(1)
   player.play_to_the_end()
-  expect player.screen().contains("Shonagon 49 · Komachi 43 · You 28 · Narihira 25")
+  expect player.screen().contains("Komachi 67 · Shonagon 66 · Narihira 45 · You 38")
   screen = player.press("\x1b")
-  expect screen.contains("Shonagon takes the prize.") and not screen.contains("Arrange a verse")
+  expect screen.contains("Komachi takes the prize.") and not screen.contains("Arrange a verse")
 }
 
 // Leaves a finished poem by Esc.
@@ -507,14 +533,7 @@ test "a chain that dies with the last answer is an ordinary ending" {
 }
 
 test "a rival's verse can end the game early too, while you're arranging your own" {
-  // That's how this deal ends if the computer plays your part.
-  var current = game.Game.new(859), before = copy current
-  while current.turn() is some(seat) {
-    before = current
-    _ = rival.take_turn(edit current, seat)
-  }
-
-  var player = Player.of(before)
+  var player = Player.of(game.before_komachi_recites_fireflies())
   expect player.press("a").contains("line 1")
   expect player.let_pass(1s).contains("No card is left that can link")
   player.expect_finished_garden()
