@@ -6,7 +6,7 @@ import ./game { Game, Refusal, breaths_per_cup, hand_limit }
 import ./link { Fault, is_allowed, max_images }
 import ./poem_file
 import ./rival
-import ./score { points_by_the_rules }
+import ./score { Reason, points_by_the_rules }
 
 // A verse takes up to six rows, with its reason and the row above it.
 pub const verses_per_page = 3
@@ -149,8 +149,21 @@ pub fn App.take_back(edit self) {
   if @reaching_for.take() is none { _ = @verse.pop() }
 }
 
+// What a verse would score for the player's next answer, which may be to the next cup.
+spec fn App.points_for(self, verse: [Card]) -> Int {
+  points_by_the_rules(verse, @game.chain.last().cards, @game.topics.get(@game.answers_of(:you)))
+}
+
+// Returns why the verse that's being arranged would score what it would.
+pub fn App.reason(self) -> Reason {
+  claim result.points() == @points_for(@verse)
+
+  score.reason_for(@verse, @game.chain.last().cards, @game.topic_for(:you))
+}
+
 pub fn App.best_verse(self) -> arrange.Arrangement? {
-  arrange.best(@game.poet(:you).hand, @game.chain.last().cards, @game.chain.before_last())
+  poem = @game.chain
+  arrange.best(@game.poet(:you).hand, poem.last().cards, poem.before_last(), @game.topic_for(:you))
 }
 
 spec fn App.could_recite(self, verse: [Card]) -> Bool {
@@ -161,9 +174,7 @@ spec fn App.could_recite(self, verse: [Card]) -> Bool {
 pub fn App.suggest(edit self) {
   claim every other: List<Card> {
     if @could_recite(other) {
-      @could_recite(@verse)
-        and points_by_the_rules(@verse, @game.chain.last().cards)
-          >= points_by_the_rules(other, @game.chain.last().cards)
+      @could_recite(@verse) and @points_for(@verse) >= @points_for(other)
     }
   }
 

@@ -1,4 +1,4 @@
-import ./samples { positions }
+import ./samples { positions, your_topic }
 
 pub fn playing(current: Game) -> App { App { seed: 1, game: current, page: :garden } }
 
@@ -44,10 +44,11 @@ test "a rival is shown as eyeing you just when its plan was aimed at you" (seed:
   }
 }
 
-test "Tab considers the whole hand, against the last two verses" (seed: u32) {
+test "Tab considers the whole hand, against the last two verses and your next topic" (seed: u32) {
   for state in positions(seed) {
     (hand, poem) = (state.game.poet(:you).hand, state.game.chain)
-    expect state.best_verse() == arrange.best(hand, poem.last().cards, poem.before_last())
+    expect state.best_verse()
+      == arrange.best(hand, poem.last().cards, poem.before_last(), your_topic(state.game))
   }
 }
 

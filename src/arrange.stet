@@ -21,31 +21,35 @@ pub spec fn makes_a_verse(cards: [Card], last: [Card], before: [Card]) -> Bool {
 
 // Returns the verse that scores most, or none if the cards make no verse. Of equals it's the
 // shortest, which leaves the most in hand.
-pub fn best(hand: [Card], last: [Card], before: [Card]) -> Arrangement? {
+pub fn best(hand: [Card], last: [Card], before: [Card], topic: Theme?) -> Arrangement? {
   claim if result is some(found) {
     is_drawn_from(found.cards, hand)
       and is_allowed(found.cards, last, before)
-      and found.points == points_by_the_rules(found.cards, last)
+      and found.points == points_by_the_rules(found.cards, last, topic)
   }
 
   claim every verse: List<Card> {
     if is_drawn_from(verse, hand) and is_allowed(verse, last, before) {
       result is some(found)
-        and found.points >= points_by_the_rules(verse, last)
-        and (found.points > points_by_the_rules(verse, last) or found.cards.size <= verse.size)
+        and found.points >= points_by_the_rules(verse, last, topic)
+        and (found.points > points_by_the_rules(verse, last, topic)
+          or found.cards.size <= verse.size)
     }
   }
 
   usable = without_stale(hand, before)
   verses = orderings(usable).filter(verse => link.fault(verse, last, before) is none)
-  scored =
-    verses.map(cards => Arrangement { cards, points: score.reason_for(cards, last).points() })
+  scored = verses.map(cards => Arrangement {
+    cards,
+    points: score.reason_for(cards, last, topic).points(),
+  })
+
   prove every verse: List<Card> {
     if is_drawn_from(verse, hand) and is_allowed(verse, last, before) { verses.has(verse) }
   }
 
   prove every at, verse in verses {
-    scored[at].cards == verse and scored[at].points == points_by_the_rules(verse, last)
+    scored[at].cards == verse and scored[at].points == points_by_the_rules(verse, last, topic)
   }
 
   scored.min_by(each => (-each.points, each.cards.size))

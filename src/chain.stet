@@ -90,15 +90,16 @@ pub fn Chain.is_dead(self) -> Bool {
 // Returns why a verse scored what it did. The opening verse isn't scored.
 pub fn Chain.reason_at(self, at: Size) -> Reason {
   require 1 <= at < @verses.size
-  claim result.points() == points_by_the_rules(@verses[at].cards, @verses[at - 1].cards)
-  claim names_the_themes(result, @verses[at].cards, @verses[at - 1].cards)
+  claim result.points()
+    == points_by_the_rules(@verses[at].cards, @verses[at - 1].cards, @verses[at].cup?.topic)
+  claim names_the_themes(result, @verses[at].cards, @verses[at - 1].cards, @verses[at].cup?.topic)
 
-  score.reason_for(@verses[at].cards, @verses[at - 1].cards)
+  score.reason_for(@verses[at].cards, @verses[at - 1].cards, @verses[at].cup?.topic)
 }
 
 spec fn points_at(verses: [Verse], at: Int, seat: Seat) -> Int {
   if 1 <= at < verses.size and verses[at].author == seat {
-    points_by_the_rules(verses[at].cards, verses[at - 1].cards)
+    points_by_the_rules(verses[at].cards, verses[at - 1].cards, verses[at].cup?.topic)
   } else {
     0
   }

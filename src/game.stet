@@ -204,6 +204,13 @@ pub fn Game.poet(self, seat: Seat) -> read Poet { @poets[Int(seat)] }
 // The present cup's topic.
 pub fn Game.topic(self) -> Theme { @topics[@cup - 1] }
 
+// The topic of the cup that this poet will answer next, or none if they've answered all five.
+pub fn Game.topic_for(self, seat: Seat) -> Theme? {
+  claim result == @topics.get(@answers_of(seat))
+
+  if @poet(seat).has_answered { @topics.get(@cup) } else { @topic() }
+}
+
 pub fn Poet.breaths_left(self) -> Int { breaths_per_cup - @spent }
 
 // The breaths that it takes to reach a place in the stream, where 0 is the nearest.

@@ -22,9 +22,9 @@ const link_column = 40
 const topics_column = 7
 
 // Where the parts of a poet's row begin. The longest deed ends at the edge of the screen.
-const score_column = 10
-const lane_column = 14
-const breaths_column = 24
+const score_column = 11
+const lane_column = 15
+const breaths_column = 25
 const deed_column = 35
 
 // The ripples have moved `drift` cells downstream.
@@ -227,8 +227,7 @@ fn draw_your_verse(edit frame: Frame, row: Int, state: App) {
     if state.notice == "{fault}" { return frame.put(0, row + 2, state.notice, paint.lacquer) }
     frame.put(0, row + 2, "{fault}", paint.stale)
   } else {
-    reason = score.reason_for(state.verse, poem.last().cards)
-    _ = paint.put_reason(edit frame, row + 2, reason, paint.open)
+    _ = paint.put_reason(edit frame, row + 2, state.reason(), paint.open)
   }
 
   paint.put_right(edit frame, row + 1, state.notice, paint.lacquer)

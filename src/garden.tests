@@ -1,6 +1,8 @@
 import ./chain { first_cup }
 import ./cards { Card }
-import ./samples { cells, expect_marks, notes_on_cards, on_cards, positions, reason_on, rows_of }
+import ./samples {
+  cells, expect_marks, notes_on_cards, on_cards, positions, reason_on, rows_of, your_topic,
+}
 
 test describe {
   Deed {}                                    => ""
@@ -12,8 +14,8 @@ test describe {
 }
 
 test "whatever a poet did, with whichever card, it fits on their row" {
-  // No verse scores more than five links, a flow and a fresh theme.
-  outcome = each(app.Outcome.waited, :recited(18), :drank)
+  // No verse scores more than five links in measure, a flow, a fresh theme and the topic.
+  outcome = each(app.Outcome.waited, :recited(38), :drank)
   is_aimed_at_you = each(false, true)
   for took in Card.all {
     expect deed_column + describe(Deed { took, outcome, is_aimed_at_you }).size <= 80
@@ -21,7 +23,7 @@ test "whatever a poet did, with whichever card, it fits on their row" {
 }
 
 test "a poet's row tells every part of any deed" {
-  (outcome, answer) = each((app.Outcome.waited, ""), (:recited(18), "+18"), (:drank, "drank"))
+  (outcome, answer) = each((app.Outcome.waited, ""), (:recited(38), "+38"), (:drank, "drank"))
   is_aimed_at_you = each(false, true)
   dealt = App.new(1)
   for at in 0..=Card.all.size {
@@ -76,11 +78,11 @@ fn expect_poet(row: Str, state: App, seat: Seat) {
   expect cells(row, 11, 14).to_int() == state.game.chain.points_of(seat)
   expect cells(row, 35, 80) == describe(state.deeds[Int(seat)])
   if poet.has_answered {
-    expect cells(row, 23, 35) == "answered" and not row.contains(`\_/`)
+    expect cells(row, 24, 35) == "answered" and not row.contains(`\_/`)
   } else {
     left = 6 - poet.spent
-    expect cells(row, 23, 35) == left.with_noun("breath", "breaths")
-    expect cells(row, 14 + left, 17 + left) == `\_/`
+    expect cells(row, 24, 35) == left.with_noun("breath", "breaths")
+    expect cells(row, 15 + left, 18 + left) == `\_/`
   }
 }
 
@@ -147,11 +149,12 @@ fn expect_hand(rows: [Text], state: App) {
   }
 
   if not state.verse.is_empty() {
-    expect reason_on(rows[21..]) == "{score.reason_for(state.verse, state.game.chain.last().cards)}"
+    reason = score.reason_for(state.verse, state.game.chain.last().cards, your_topic(state.game))
+    expect reason_on(rows[21..]) == "{reason}"
   }
 
   cards = if state.game.chain.last().cards.size == 3 { 2 } else { 3 }
-  expect cells(rows[22], 49, 80) == "{cards} cards would be in measure"
+  expect cells(rows[22], paint.second_row_width, 80) == "{cards} cards would be in measure"
 }
 
 test "all through a game, the garden fits the screen and agrees with the game" (seed: u32) {

@@ -46,7 +46,7 @@ pub fn key_help(edit frame: Frame, keys: [(Str, Str)]) {
 }
 
 // The garden has other things to say beside a reason's second row, so that ends by this column.
-pub const second_row_width = 48
+pub const second_row_width = 51
 
 // A long reason goes on to a second row. It breaks before a term, or if that would leave too much,
 // between two words.

@@ -36,7 +36,7 @@ test "every card fits in its slot, and is marked by what it would do" {
 }
 
 test "a long reason breaks before a term" {
-  reason = score.reason_for([:exile, :mossy_grave, :ginkgo_leaves], [:last_cricket, :parting])
+  reason = score.reason_for([:exile, :mossy_grave, :ginkgo_leaves], [:last_cricket, :parting], none)
   expect reason_rows(reason) == [
     "+25 = 9 link (Autumn Travel Memory) + 9 measure + 6 flow (Travel Memory Temple)",
     "+ 1 fresh (Temple)",
@@ -51,13 +51,15 @@ fn expect_whole(reason: Reason) {
 
 test "a reason fits on its two rows, for any verse made of the longest themes" {
   is_in_measure = each(false, true)
+  is_on_topic = each(false, true)
   longest = [Theme.autumn, :travel, :temple, :memory, :night, :water]
   images = Card.all.filter(image => longest.has(image.first) and longest.has(image.second))
   for one in images {
     for two in images {
       for three in images {
         if one == two or two == three or one == three { continue }
-        found = score.reason_for([one, two, three], [one])
+        topic: Theme? = if is_on_topic { one.first } else { none }
+        found = score.reason_for([one, two, three], [one], topic)
 
         // Where it breaks depends on how many of its themes link.
         themes = found.links + found.fresh

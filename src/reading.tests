@@ -2,8 +2,8 @@ import ./samples { cells, positions, rows_of }
 
 fn expect_standings(row: Str, state: App) {
   poem = state.game.chain
-  expect cells(row, 0, 30) == if state.game.is_over() { outcome(poem.leaders()) } else { "" }
-  entries = cells(row, 30, 80).split_text(" · ").map(entry => Text(entry))
+  expect cells(row, 0, 29) == if state.game.is_over() { outcome(poem.leaders()) } else { "" }
+  entries = cells(row, 29, 80).split_text(" · ").map(entry => Text(entry))
   expect entries.sorted() == Seat.all.map(seat => "{seat.title} {poem.points_of(seat)}").sorted()
   expect row.words().filter_map(word => word.to_int()).reversed().is_sorted()
 }

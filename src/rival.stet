@@ -1,7 +1,7 @@
 // How the computer poets choose. A rival tries each pick and each way to end the turn, and weighs
 // what it gains against the best verse that it leaves the player.
 import ./arrange { is_drawn_from, makes_a_verse }
-import ./cards { Card }
+import ./cards { Card, Theme }
 import ./chain { Seat }
 import ./game { Game, breaths_per_cup, cost_of, cups, hand_limit, has_no_repeats, holds_all }
 import ./link { is_allowed }
@@ -30,9 +30,11 @@ data Sight {
   before: List<Card>,
   hand: List<Card>,
   breaths: Int,
-  // The player's hand and breaths at their next turn. It's empty if they have no more turns.
+  topic: Theme,
+  // The player's hand, breaths and topic at their next turn. It's empty if they have no more turns.
   your_hand: List<Card>,
   your_breaths: Int,
+  your_topic: Theme?,
 }
 
 spec fn Sight.is_possible(self) -> Bool {
@@ -52,8 +54,10 @@ fn sight_of(state: Game, seat: Seat) -> Sight {
   claim result.is_possible() by { game.no_card_is_held_twice(state, seat) }
   claim result.breaths == 6 - state.poet(seat).spent
   claim result.last == state.chain.last().cards and result.before == state.chain.before_last()
+  claim result.topic == state.topics[state.cup - 1]
 
   // Rivals mind the player until the player's fifth answer, and look ahead to the next cup.
+  claim result.your_topic == state.topics.get(state.answers_of(:you))
   claim if state.answers_of(:you) < 5 {
     result.your_hand == state.poet(:you).hand
       and result.your_breaths
@@ -70,6 +74,7 @@ fn sight_of(state: Game, seat: Seat) -> Sight {
     before: state.chain.before_last(),
     hand: state.poet(seat).hand,
     breaths: state.poet(seat).breaths_left(),
+    topic: state.topic(),
     your_hand: if is_finished { [] } else { you.hand },
     your_breaths: if is_finished {
       0
@@ -78,6 +83,7 @@ fn sight_of(state: Game, seat: Seat) -> Sight {
     } else {
       you.breaths_left()
     },
+    your_topic: state.topic_for(:you),
   }
 }
 
@@ -86,7 +92,7 @@ fn plan_for(state: Game, seat: Seat) -> Plan { choose(sight_of(state, seat), tem
 // Two games that look the same get the same plan, whatever order their decks are in.
 pub proof fn rivals_cannot_see_the_deck(one: Game, other: Game, seat: Seat) {
   require one.stream == other.stream, one.poets == other.poets
-  require one.chain == other.chain, one.cup == other.cup
+  require one.chain == other.chain, one.cup == other.cup, one.topics == other.topics
   claim if plan_for(one, seat) returns plan and plan_for(other, seat) returns same { plan == same }
 }
 
@@ -232,7 +238,7 @@ fn recital(sight: Sight, pick: Pick?) -> Candidate? {
       and is_allowed(cards, sight.last, sight.before)
   }
 
-  verse = try arrange.best(sight.hand, sight.last, sight.before)
+  verse = try arrange.best(sight.hand, sight.last, sight.before, sight.topic)
   kept = sight.hand.filter(card => not verse.cards.has(card))
   Candidate {
     plan: Plan { pick, ending: :recite(verse.cards) },
@@ -255,18 +261,18 @@ fn Sight.after(self, pick: Pick) -> Sight {
 
 // Returns the most that the player could score with their hand and one card within their reach.
 fn your_best(sight: Sight, last: [Card], before: [Card]) -> Int {
-  var top = points_from(sight.your_hand, last, before)
+  var top = points_from(sight.your_hand, last, before, sight.your_topic)
   for place, card in sight.stream {
     if cost_of(place) <= sight.your_breaths {
-      top = max(top, points_from((copy sight.your_hand) + [card], last, before))
+      top = max(top, points_from((copy sight.your_hand) + [card], last, before, sight.your_topic))
     }
   }
 
   top
 }
 
-fn points_from(hand: [Card], last: [Card], before: [Card]) -> Int {
-  if arrange.best(hand, last, before) is some(verse) { verse.points } else { 0 }
+fn points_from(hand: [Card], last: [Card], before: [Card], topic: Theme?) -> Int {
+  if arrange.best(hand, last, before, topic) is some(verse) { verse.points } else { 0 }
 }
 
 // Returns the card to let go for `drafted`, if the hand is full: the one that has least in common
@@ -281,7 +287,7 @@ fn spare_card(sight: Sight, drafted: Card) -> Card? {
 
   if sight.hand.size < hand_limit { return none }
   all = sight.hand + [drafted]
-  verse = arrange.best(all, sight.last, sight.before)
+  verse = arrange.best(all, sight.last, sight.before, sight.topic)
   spares = sight.hand.filter(card => not (verse is some(needed) and needed.cards.has(card)))
   prove spares.has(sight.hand[0])
     or spares.has(sight.hand[1])

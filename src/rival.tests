@@ -1,6 +1,8 @@
 import random
+import ./samples { your_topic }
 
 // Travel and Love are open, and Spring, Night and Water have to be left behind.
+// The topic is Winter.
 fn sight_with(stream: List<Card>, your_hand: List<Card>) -> Sight {
   Sight {
     stream,
@@ -8,8 +10,10 @@ fn sight_with(stream: List<Card>, your_hand: List<Card>) -> Sight {
     before: [:hazy_moon, :petal_raft],
     hand: [],
     breaths: 6,
+    topic: :winter,
     your_hand,
     your_breaths: 6,
+    your_topic: :winter,
   }
 }
 
@@ -43,7 +47,7 @@ test "a pick is only said to be aimed at you if it cost the rival something" {
 }
 
 test "a rival isn't eyeing you when it takes the card that it wanted anyway" {
-  var state = Game.new(10)
+  var state = Game.new(362)
   _ = take_turn(edit state, :you)
   all = candidates(sight_of(state, :komachi), temper_of(:komachi))
   plan = take_turn(edit state, :komachi)
@@ -114,7 +118,9 @@ fn really_left(state: Game, known: [Card]) -> Int {
   breaths = if you.has_answered { 6 } else { 6 - you.spent }
   within_reach = state.stream.first_items(breaths).filter(card => known.has(card))
   hands = within_reach.map(card => you.hand + [card]) + [you.hand]
-  verses = hands.filter_map(hand => arrange.best(hand, poem.last().cards, poem.before_last()))
+  verses = hands.filter_map(
+    hand => arrange.best(hand, poem.last().cards, poem.before_last(), your_topic(state))
+  )
   verses.map(verse => verse.points).max() else 0
 }
 
@@ -203,7 +209,7 @@ test "a rival who drinks had no verse, even counting the card that it let go" (s
     plan = take_turn(edit state, seat)
     if plan.ending is :drink and plan.pick is some(pick) {
       poem = state.chain
-      expect arrange.best(hand + [pick.card], poem.last().cards, poem.before_last()) is none
+      expect arrange.best(hand + [pick.card], poem.last().cards, poem.before_last(), none) is none
     }
   }
 }

@@ -3,6 +3,7 @@ import random
 import extra/tui { Frame }
 import ./app { App }
 import ./cards { Card, Theme }
+import ./game { Game }
 import ./paint
 import ./score { Reason }
 
@@ -29,6 +30,12 @@ fn step(edit state: App, edit rng: random.Rng) {
   if state.best_verse() is not none and rng.below(2) == 0 { return state.suggest() }
   if breaths == 0 { return state.drink() }
   if state.game.may_draft(:you) { state.reach(rng.below(min(5, breaths))) } else { state.wait() }
+}
+
+// The topic of the cup that your next verse would answer, worked out from your answers so far.
+pub fn your_topic(current: Game) -> Theme? {
+  recited = current.chain.verses.count(verse => verse.author == :you)
+  current.topics.get(recited + current.poet(:you).cups_drunk)
 }
 
 // Returns the rows of a page. It's drawn on a frame that's too large, so that anything shows that

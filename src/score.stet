@@ -5,6 +5,7 @@ import ./link { carries, has_theme }
 pub const link_points = 3
 pub const flow_points = 2
 pub const fresh_points = 1
+pub const topic_points = 5
 
 pub data Reason {
   // The themes that the verse shares with the last verse.
@@ -16,6 +17,8 @@ pub data Reason {
   flows: List<Theme>,
   // The verse's themes that the last verse doesn't have.
   fresh: List<Theme>,
+  // The cup's topic, if the verse has it.
+  topic: Theme?,
 }
 
 spec fn connects(one: Card, other: Card) -> Bool {
@@ -50,19 +53,21 @@ spec fn alternates(verse: [Card], last: [Card]) -> Bool {
   (verse.size == 2 and last.size == 3) or (verse.size == 3 and 1 <= last.size <= 2)
 }
 
-pub spec fn points_by_the_rules(verse: [Card], last: [Card]) -> Int {
+pub spec fn points_by_the_rules(verse: [Card], last: [Card], topic: Theme?) -> Int {
   opaque
   linking = 3 * Theme.all.count(theme => carries(verse, theme) and carries(last, theme))
   linking
     + (if alternates(verse, last) { linking } else { 0 })
     + 2 * range_list(0, verse.size).count(at => flows_at(verse, last, at))
     + Theme.all.count(theme => carries(verse, theme) and not carries(last, theme))
+    + (if topic is some(theme) and carries(verse, theme) { 5 } else { 0 })
 }
 
-pub spec fn names_the_themes(reason: Reason, verse: [Card], last: [Card]) -> Bool {
+pub spec fn names_the_themes(reason: Reason, verse: [Card], last: [Card], topic: Theme?) -> Bool {
   reason.flows == flow_themes(verse, last) and every theme in Theme.all {
     reason.links.has(theme) == (carries(verse, theme) and carries(last, theme))
       and reason.fresh.has(theme) == (carries(verse, theme) and not carries(last, theme))
+      and (reason.topic == theme) == (carries(verse, theme) and topic == theme)
   }
 }
 
@@ -99,15 +104,16 @@ pub fn measure_after(last: [Card]) -> Size? {
   }
 }
 
-pub fn reason_for(verse: [Card], last: [Card]) -> Reason {
-  claim result.points() == points_by_the_rules(verse, last)
-  claim names_the_themes(result, verse, last)
+pub fn reason_for(verse: [Card], last: [Card], topic: Theme?) -> Reason {
+  claim result.points() == points_by_the_rules(verse, last, topic)
+  claim names_the_themes(result, verse, last, topic)
 
   Reason {
     links: Theme.all.filter(theme => has_theme(verse, theme) and has_theme(last, theme)),
     is_in_measure: verse.size == measure_after(last),
     flows: flows_of(verse, last),
     fresh: Theme.all.filter(theme => has_theme(verse, theme) and not has_theme(last, theme)),
+    topic: if topic is some(theme) and has_theme(verse, theme) { theme } else { none },
   }
 }
 
@@ -120,9 +126,10 @@ pub fn Reason.points(self) -> Int {
     + @measure_points()
     + flow_points * @flows.size
     + fresh_points * @fresh.size
+    + topic_points * Int(@topic is not none)
 }
 
-// As in "+10 = 3 link (Love) + 3 measure + 2 flow (Love) + 2 fresh (Home Memory)".
+// As in "+14 = 3 link (Love) + 3 measure + 2 flow (Love) + 1 fresh (Home) + 5 topic (Home)".
 pub Reason is Shown {
   fn text(self) -> Text {
     terms = [
@@ -130,6 +137,7 @@ pub Reason is Shown {
       if @is_in_measure { "{@measure_points()} measure" } else { none },
       term("flow", flow_points, @flows),
       term("fresh", fresh_points, @fresh),
+      if @topic is some(theme) { term("topic", topic_points, [theme]) } else { none },
     ]
 
     "+{@points()} = {terms.filter_map(each => each).join(" + ")}"

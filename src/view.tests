@@ -86,7 +86,7 @@ test "reaching upstream brings the cup closer" {
   for _ in 0..4 { _ = player.let_pass(cup_step) }
   screen = player.screen()
   lane = screen.lines().first_where(line => line.starts_with("▸ You")) else panic("no lane")
-  expect lane.char_list().find('\\') == 17 and lane.contains("3 breaths  took Snow tracks")
+  expect lane.char_list().find('\\') == 18 and lane.contains("3 breaths took Snow tracks")
   expect screen.count("too far") == 2
   expect player.press("1").contains("You've taken your card for this turn.")
 }
@@ -114,7 +114,7 @@ test "a verse that doesn't link is refused, with the reason" {
 test "Tab arranges the best verse" {
   var player = Player.new(1)
   _ = player.press("2\t")
-  expect player.state.verse == [:inn_rooster, :high_pass]
+  expect player.state.verse == [:inn_rooster, :frosty_stars]
 }
 
 test "rivals move one at a time, after a pause" {
@@ -350,7 +350,8 @@ test "a verse that's too long for one row is shown whole, with its reason" {
   lines = ["last year's empty nest", "the river forgets its bridge", "the night's first firefly"]
   for line in lines { expect screen.contains(line) }
   expect screen.contains(
-    "+15 = 9 link (Night Water Birds) + 4 flow (Birds Memory)\n+ 2 fresh (Summer Memory)"
+    "+20 = 9 link (Night Water Birds) + 4 flow (Birds Memory)\n"
+      + "+ 2 fresh (Summer Memory) + 5 topic (Summer)"
   )
 }
 
@@ -365,7 +366,10 @@ fn expect_whole_verse(state: App) {
   if poem.fault(state.verse) is some(fault) {
     expect screen.contains("{fault}")
   } else {
-    expect shows_reason(screen, score.reason_for(state.verse, poem.last().cards))
+    expect shows_reason(
+      screen,
+      score.reason_for(state.verse, poem.last().cards, samples.your_topic(state.game)),
+    )
   }
 }
 
@@ -444,25 +448,25 @@ fn Player.row_of(edit self, seat: Seat) -> Text {
 }
 
 test "a rival who aims at you and recites is shown to have done both" {
-  var player = Player.new(34)
+  var player = Player.new(562)
   _ = player.press("1 ")
   player.hurry_rivals()
-  expect player.row_of(:komachi).ends_with("took Homecoming, recited +16")
-  expect player.row_of(:narihira).ends_with("took White sail")
-  expect player.row_of(:shonagon).ends_with("took Doorpost, recited +6, eyeing you")
+  expect player.row_of(:komachi).ends_with("took Peach buds, recited +21")
+  expect player.row_of(:narihira).ends_with("took Pilgrim staff")
+  expect player.row_of(:shonagon).ends_with("took Stone lantern, recited +12, eyeing you")
 }
 
 test "after the end, the garden says who won, and doesn't ask for a verse" {
   var player = Player.new(1)
   player.play_to_the_end()
-  expect player.screen().contains("Komachi 67 · Shonagon 66 · Narihira 45 · You 38")
+  expect player.screen().contains("Shonagon 67 · Komachi 64 · You 45 · Narihira 42")
   screen = player.press("\x1b")
-  expect screen.contains("Komachi takes the prize.") and not screen.contains("Arrange a verse")
+  expect screen.contains("Shonagon takes the prize.") and not screen.contains("Arrange a verse")
 }
 
 // Leaves a finished poem by Esc.
 fn Player.expect_finished_garden(edit self) {
-  winner = samples.cells(@screen().lines()[1], 0, 30)
+  winner = samples.cells(@screen().lines()[1], 0, 29)
   screen = @press("\x1b")
   expect @state.page == :garden and winner.contains("the prize")
 
@@ -505,9 +509,11 @@ test "a dead chain ends the game, says why and who won, and leaves a poem to sav
   (cup, have_rivals_answered) = each((3, false), (3, true), (5, false))
   var player = Player.of(game.before_fireflies(cup, is_cuckoo_left: false, have_rivals_answered))
   screen = player.press("a\r")
-  expect player.state.deeds[Int(Seat.you)].outcome == :recited(4)
+
+  // The fifth cup's topic is Summer.
+  expect player.state.deeds[Int(Seat.you)].outcome == :recited(if cup == 5 { 9 } else { 4 })
   expect screen.contains("No card is left that can link") and screen.contains("Cup {cup} of 5")
-  expect screen.contains("Komachi takes the prize.")
+  expect screen.contains(if cup == 5 { "You take the prize!" } else { "Komachi takes the prize." })
   player.expect_finished_garden()
   expect player.screen().contains("No card is left that can link")
   expect not player.screen().contains("The last cup has passed")
@@ -561,4 +567,25 @@ test "a cup that everyone drinks has no mark, and each other's comes just before
     places = expected.map(line => text.find_bytes(line) else panic("{line} is missing"))
     expect places.is_sorted() and not text.contains("Cup 3:")
   }
+}
+
+// The reason for the verse that's being arranged.
+fn Player.reason_after(edit self, typed: Str) -> Text {
+  samples.reason_on(@press(typed).lines()[21..].map(line => Text(line)))
+}
+
+test "in deal 39, each verse shows its measure and its topic, and Tab counts them" {
+  (typed, reason) = each(
+    ("ab", "+17 = 6 link (Water Birds) + 6 measure + 4 flow (Birds Memory) + 1 fresh (Memory)"),
+    ("c", "+9 = 3 link (Night) + 1 fresh (Summer) + 5 topic (Summer)"),
+    (
+      "\t",
+      "+21 = 6 link (Night Birds) + 6 measure + 2 flow (Birds) + 2 fresh (Summer Memory)"
+        + " + 5 topic (Summer)",
+    ),
+  )
+
+  var player = Player.new(39)
+  expect player.reason_after(typed) == reason
+  expect typed != "\t" or player.state.verse == [:empty_nest, :fireflies]
 }
