@@ -20,8 +20,15 @@ pub spec fn makes_a_verse(cards: [Card], last: [Card], before: [Card]) -> Bool {
 }
 
 // Returns the verse that scores most, or none if the cards make no verse. Of equals it's the
-// shortest, which leaves the most in hand.
-pub fn best(hand: [Card], last: [Card], before: [Card], topic: Theme?) -> Arrangement? {
+// shortest, which leaves the most in hand, and then the one with the fewest cards of the theme
+// to `keep`.
+pub fn best(
+  hand: [Card],
+  last: [Card],
+  before: [Card],
+  topic: Theme?,
+  keep: Theme? = none,
+) -> Arrangement? {
   claim if result is some(found) {
     is_drawn_from(found.cards, hand)
       and is_allowed(found.cards, last, before)
@@ -52,7 +59,11 @@ pub fn best(hand: [Card], last: [Card], before: [Card], topic: Theme?) -> Arrang
     scored[at].cards == verse and scored[at].points == points_by_the_rules(verse, last, topic)
   }
 
-  scored.min_by(each => (-each.points, each.cards.size))
+  scored.min_by(each => (-each.points, each.cards.size, count_with(each.cards, keep)))
+}
+
+pub fn count_with(cards: [Card], theme: Theme?) -> Int {
+  cards.count(card => card.first == theme or card.second == theme)
 }
 
 // Unlike `best`, this is quick enough for the whole deck. It tries at most two cards at once, since

@@ -1,6 +1,6 @@
 // How the computer poets choose. A rival tries each pick and each way to end the turn, and weighs
 // what it gains against the best verse that it leaves the player.
-import ./arrange { is_drawn_from, makes_a_verse }
+import ./arrange { count_with, is_drawn_from, makes_a_verse }
 import ./cards { Card, Theme }
 import ./chain { Seat }
 import ./game { Game, breaths_per_cup, cost_of, cups, hand_limit, has_no_repeats, holds_all }
@@ -23,6 +23,9 @@ const worth_of_waiting = [0.0, 5.5, 8.0, 9.5, 10.5, 11.0]
 // What it's worth to keep two cards that share a theme, since they may flow later.
 const worth_of_a_pair = 0.3
 
+// What it's worth to keep a card that has the next cup's topic.
+const worth_of_next_topic = 0.5
+
 // All that a rival decides from. It has only what lies face up.
 data Sight {
   stream: List<Card>,
@@ -31,6 +34,7 @@ data Sight {
   hand: List<Card>,
   breaths: Int,
   topic: Theme,
+  next_topic: Theme?,
   // The player's hand, breaths and topic at their next turn. It's empty if they have no more turns.
   your_hand: List<Card>,
   your_breaths: Int,
@@ -55,6 +59,7 @@ fn sight_of(state: Game, seat: Seat) -> Sight {
   claim result.breaths == 6 - state.poet(seat).spent
   claim result.last == state.chain.last().cards and result.before == state.chain.before_last()
   claim result.topic == state.topics[state.cup - 1]
+  claim result.next_topic == state.topics.get(state.cup)
 
   // Rivals mind the player until the player's fifth answer, and look ahead to the next cup.
   claim result.your_topic == state.topics.get(state.answers_of(:you))
@@ -75,6 +80,7 @@ fn sight_of(state: Game, seat: Seat) -> Sight {
     hand: state.poet(seat).hand,
     breaths: state.poet(seat).breaths_left(),
     topic: state.topic(),
+    next_topic: state.topics.get(state.cup),
     your_hand: if is_finished { [] } else { you.hand },
     your_breaths: if is_finished {
       0
@@ -220,7 +226,7 @@ fn candidates(sight: Sight, temper: Temper) -> List<Candidate> {
 
     found.push(Candidate {
       plan: Plan { pick, ending },
-      gain: worth + worth_of_keeping(after.hand),
+      gain: worth + worth_of_keeping(after.hand, sight.next_topic),
       leaves_you: your_best(after, after.last, after.before),
     })
   }
@@ -238,11 +244,11 @@ fn recital(sight: Sight, pick: Pick?) -> Candidate? {
       and is_allowed(cards, sight.last, sight.before)
   }
 
-  verse = try arrange.best(sight.hand, sight.last, sight.before, sight.topic)
+  verse = try arrange.best(sight.hand, sight.last, sight.before, sight.topic, sight.next_topic)
   kept = sight.hand.filter(card => not verse.cards.has(card))
   Candidate {
     plan: Plan { pick, ending: :recite(verse.cards) },
-    gain: F64(verse.points) + worth_of_keeping(kept),
+    gain: F64(verse.points) + worth_of_keeping(kept, sight.next_topic),
     leaves_you: your_best(sight, verse.cards, sight.last),
   }
 }
@@ -275,8 +281,8 @@ fn points_from(hand: [Card], last: [Card], before: [Card], topic: Theme?) -> Int
   if arrange.best(hand, last, before, topic) is some(verse) { verse.points } else { 0 }
 }
 
-// Returns the card to let go for `drafted`, if the hand is full: the one that has least in common
-// with the others, and isn't needed for the best verse.
+// Returns the card to let go for `drafted`, if the hand is full: the one that's least worth
+// keeping, and isn't needed for the best verse.
 fn spare_card(sight: Sight, drafted: Card) -> Card? {
   proved require sight.is_possible()
   claim if result is some(card) {
@@ -287,13 +293,13 @@ fn spare_card(sight: Sight, drafted: Card) -> Card? {
 
   if sight.hand.size < hand_limit { return none }
   all = sight.hand + [drafted]
-  verse = arrange.best(all, sight.last, sight.before, sight.topic)
+  verse = arrange.best(all, sight.last, sight.before, sight.topic, sight.next_topic)
   spares = sight.hand.filter(card => not (verse is some(needed) and needed.cards.has(card)))
   prove spares.has(sight.hand[0])
     or spares.has(sight.hand[1])
     or spares.has(sight.hand[2])
     or spares.has(sight.hand[3])
-  spares.min_by(card => partners(card, all))
+  spares.min_by(card => worth_of(partners(card, all), count_with([card], sight.next_topic)))
 }
 
 fn partners(card: Card, hand: [Card]) -> Int {
@@ -302,8 +308,12 @@ fn partners(card: Card, hand: [Card]) -> Int {
   hand.count(other => other != card and (other.has(card.first) or other.has(card.second)))
 }
 
-fn worth_of_keeping(hand: [Card]) -> F64 {
+fn worth_of_keeping(hand: [Card], next_topic: Theme?) -> F64 {
   proved require hand.size <= hand_limit + 1
 
-  worth_of_a_pair * F64(hand.sum(card => partners(card, hand)) / 2)
+  worth_of(hand.sum(card => partners(card, hand)) / 2, count_with(hand, next_topic))
+}
+
+fn worth_of(pairs: Int, cards_for_next_topic: Int) -> F64 {
+  worth_of_a_pair * F64(pairs) + worth_of_next_topic * F64(cards_for_next_topic)
 }

@@ -11,6 +11,7 @@ fn sight_with(stream: List<Card>, your_hand: List<Card>) -> Sight {
     hand: [],
     breaths: 6,
     topic: :winter,
+    next_topic: none,
     your_hand,
     your_breaths: 6,
     your_topic: :winter,
@@ -47,7 +48,7 @@ test "a pick is only said to be aimed at you if it cost the rival something" {
 }
 
 test "a rival isn't eyeing you when it takes the card that it wanted anyway" {
-  var state = Game.new(362)
+  var state = Game.new(396)
   _ = take_turn(edit state, :you)
   all = candidates(sight_of(state, :komachi), temper_of(:komachi))
   plan = take_turn(edit state, :komachi)
@@ -77,6 +78,26 @@ test "on its last breath, a rival with nothing to deny you recites if it can, or
 test "a rival with a full hand keeps the cards of its verse" {
   sight = Sight { ..sight_with([:open_door], []), hand: [:gulls, :sparrows, :owl, :heron, :lotus] }
   expect spare_card(sight, :open_door) == :lotus
+}
+
+test "of two picks that are otherwise alike, a rival takes the one with the next cup's topic" {
+  (next_topic, card) = each((Theme.birds, Card.owl), (:hills, :moonrise))
+  sight = Sight { ..sight_with([:owl, :moonrise], []), next_topic, breaths: 2 }
+  plans = candidates(Sight { ..sight, hand: [:exile] }, temper_of(each(rivals)))
+  recitals = plans.filter(each => each.plan.ending is :recite(_))
+  expect recitals.max_by(each => each.gain)?.plan.pick?.card == card
+}
+
+test "of two verses that score alike, a rival recites the one that keeps the next cup's topic" {
+  (next_topic, card) = each((Theme.summer, Card.dewy_sandals), (:autumn, :straw_hat))
+  sight = Sight { ..sight_with([], []), hand: [:straw_hat, :dewy_sandals], next_topic }
+  expect choose(sight, temper_of(each(rivals))).ending == :recite([card])
+}
+
+test "of two cards that are otherwise alike, a rival lets go the one without the next topic" {
+  (next_topic, card) = each((Theme.temple, Card.thunderheads), (:hills, :lotus))
+  hand: List<Card> = [:gulls, :sparrows, :owl, :thunderheads, :lotus]
+  expect spare_card(Sight { ..sight_with([:open_door], []), hand, next_topic }, :open_door) == card
 }
 
 test "rivals play any deal to the end by the rules" (seed: u32) {

@@ -459,9 +459,9 @@ test "a rival who aims at you and recites is shown to have done both" {
 test "after the end, the garden says who won, and doesn't ask for a verse" {
   var player = Player.new(1)
   player.play_to_the_end()
-  expect player.screen().contains("Shonagon 67 · Komachi 64 · You 45 · Narihira 42")
+  expect player.screen().contains("Komachi 93 · Narihira 58 · Shonagon 55 · You 50")
   screen = player.press("\x1b")
-  expect screen.contains("Shonagon takes the prize.") and not screen.contains("Arrange a verse")
+  expect screen.contains("Komachi takes the prize.") and not screen.contains("Arrange a verse")
 }
 
 // Leaves a finished poem by Esc.
