@@ -12,13 +12,13 @@ data Temper { patience: F64, spite: F64 }
 
 table temper_of(seat: Seat) -> Temper {
   :you      => Temper { patience: 0.0, spite: 0.0 }
-  :komachi  => Temper { patience: 2.0, spite: 0.2 }
-  :narihira => Temper { patience: -3.0, spite: 0.2 }
+  :komachi  => Temper { patience: 2.5, spite: 0.2 }
+  :narihira => Temper { patience: -4.0, spite: 0.2 }
   :shonagon => Temper { patience: 0.0, spite: 0.7 }
 }
 
 // About what a poet goes on to score after waiting, by the breaths that they have left.
-const worth_of_waiting = [0.0, 5.5, 8.0, 9.5, 10.5, 11.0]
+const worth_of_waiting = [0.0, 7.0, 11.0, 13.5, 15.0, 16.0]
 
 // What it's worth to keep two cards that share a theme, since they may flow later.
 const worth_of_a_pair = 0.3

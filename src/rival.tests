@@ -48,7 +48,7 @@ test "a pick is only said to be aimed at you if it cost the rival something" {
 }
 
 test "a rival isn't eyeing you when it takes the card that it wanted anyway" {
-  var state = Game.new(396)
+  var state = Game.new(3)
   _ = take_turn(edit state, :you)
   all = candidates(sight_of(state, :komachi), temper_of(:komachi))
   plan = take_turn(edit state, :komachi)
@@ -186,9 +186,9 @@ test "each rival reaches for the card that completes its own verse" {
 }
 
 test "Komachi waits on a middling verse that Narihira recites" {
-  sight = Sight { ..sight_with([:owl], []), hand: [:open_door, :sparrows] }
+  sight = Sight { ..sight_with([:owl], []), hand: [:open_door, :sparrows, :gulls] }
   expect choose(sight, temper_of(:komachi)).ending == :wait
-  expect choose(sight, temper_of(:narihira)).ending == :recite([:open_door, :sparrows])
+  expect choose(sight, temper_of(:narihira)).ending == :recite([:open_door, :sparrows, :gulls])
 }
 
 test "a rival keeps the card that makes its link, though it has least in common with the rest" {
@@ -233,4 +233,39 @@ test "a rival who drinks had no verse, even counting the card that it let go" (s
       expect arrange.best(hand + [pick.card], poem.last().cards, poem.before_last(), none) is none
     }
   }
+}
+
+// You recite your best verse as soon as you have one.
+fn play_hastily(edit state: Game) {
+  (hand, poem) = (state.poet(:you).hand, state.chain)
+  found = arrange.best(hand, poem.last().cards, poem.before_last(), state.topic())
+  if found is some(verse) { state.recite(:you, verse.cards) } else { game.dawdle(edit state, :you) }
+}
+
+test "over many deals, rivals keep the measure, seldom drink, and wait by their tempers" {
+  set_time_limit(120s)
+  are_you_hasty = each(false, true)
+  var recited = 0, in_measure = 0, drunk = 0, waits = [0; 4]
+  for seed in 0..200 {
+    var state = Game.new(u32(seed))
+    while state.turn() is some(seat) {
+      if seat == :you {
+        if are_you_hasty { play_hastily(edit state) } else { _ = take_turn(edit state, seat) }
+        continue
+      }
+
+      last_size = state.chain.last().cards.size
+      match take_turn(edit state, seat).ending {
+        :recite(verse) => {
+          recited += 1
+          in_measure += Int((verse.size, last_size) is (2, 3) | (3, 1) | (3, 2))
+        }
+        :wait => waits[Int(seat)] += 1
+        :drink => drunk += 1
+      }
+    }
+  }
+
+  expect 10 * in_measure >= 7 * recited and 6 * drunk <= recited + drunk
+  expect waits[Int(Seat.komachi)] > waits[Int(Seat.shonagon)] > waits[Int(Seat.narihira)]
 }

@@ -459,7 +459,7 @@ test "a rival who aims at you and recites is shown to have done both" {
 test "after the end, the garden says who won, and doesn't ask for a verse" {
   var player = Player.new(1)
   player.play_to_the_end()
-  expect player.screen().contains("Komachi 93 · Narihira 58 · Shonagon 55 · You 50")
+  expect player.screen().contains("Komachi 98 · Narihira 72 · You 53 · Shonagon 53")
   screen = player.press("\x1b")
   expect screen.contains("Komachi takes the prize.") and not screen.contains("Arrange a verse")
 }
