@@ -11,7 +11,8 @@ import ./score { Reason, points_by_the_rules }
 // A verse takes up to six rows, with its reason and the row above it.
 pub const verses_per_page = 3
 
-pub type Page = garden | poem | rivals | rules
+// The rules go on to a second page, which has the points.
+pub type Page = garden | poem | rivals | rules | points
 
 // What a poet did on their latest turn.
 pub data Deed { took: Card? = none, outcome: Outcome = :waited, is_aimed_at_you: Bool = false }

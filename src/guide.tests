@@ -12,8 +12,20 @@ test "each rival's own hand is shown under their name" (seed: u32) {
 }
 
 test "the rules fit the screen, and give the real numbers" {
-  page = rows_of((edit frame) => draw_rules(edit frame)).join("\n")
-  for phrase in ["5 cups", "takes 6 breaths", "hold 5", "3  link", "2  flow", "1  fresh"] {
+  points = rows_of((edit frame) => draw_points(edit frame))
+  page = (rows_of((edit frame) => draw_rules(edit frame)) + points).join("\n")
+  expect points[22].is_empty()
+  for phrase in [
+    "5 cups",
+    "takes 6 breaths",
+    "hold 5",
+    "3  link",
+    "2  flow",
+    "1  fresh",
+    "5  topic",
+    "link points a second time",
+    "scores 15 or more",
+  ] {
     expect page.contains(phrase)
   }
 }

@@ -26,10 +26,12 @@ pub fn press(edit state: App, key: Key, is_page_shown: Bool = true) {
     :char('n') => state.deal_again()
     :char('p') => state.toggle(:poem)
     :char('r') => state.toggle(:rivals)
-    :char('?') => state.toggle(:rules)
+    :char('?') => state.toggle(if state.page is :points { :garden } else { :rules })
     :char('s') => state.save()
     _ if state.page is :garden => press_in_garden(edit state, key)
     :escape | :enter => state.toggle(:garden)
+    :char(' ') | :down | :page_down if state.page is :rules => state.toggle(:points)
+    :char(' ') | :up | :page_up if state.page is :points => state.toggle(:rules)
     :up => state.scroll(-1)
     :down => state.scroll(1)
     :page_up => state.scroll(-verses_per_page)
@@ -65,7 +67,9 @@ pub fn help(state: App) -> List<(Str, Str)> {
   match state.page {
     :garden => moves(state) + [("p", "poem"), ("r", "rivals"), ("?", "rules"), ("q", "quit")]
     :poem => moves(state) + [("↑↓", "scroll"), ("Esc", "garden"), ("q", "quit")]
-    :rivals | :rules => [("Enter", "to the garden"), ("q", "quit")]
+    :rivals => [("Enter", "to the garden"), ("q", "quit")]
+    :rules => [("Enter", "to the garden"), ("Space", "next page"), ("q", "quit")]
+    :points => [("Enter", "to the garden"), ("Space", "first page"), ("q", "quit")]
   }
 }
 

@@ -42,7 +42,7 @@ test "no key makes a move from another page" {
   var state = App.new(1)
   state.toggle(:garden)
   state.suggest()
-  state.toggle(each(app.Page.poem, :rivals, :rules))
+  state.toggle(each(app.Page.poem, :rivals, :rules, :points))
   press(edit state, each(Key.char('1'), :char(' '), :enter))
   expect state.game == Game.new(1)
 }

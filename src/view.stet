@@ -65,6 +65,7 @@ fn draw(edit frame: Frame, state: App, drift: Int) {
     :poem => reading.draw(edit page, state)
     :rivals => guide.draw_rivals(edit page, state.game)
     :rules => guide.draw_rules(edit page)
+    :points => guide.draw_points(edit page)
   }
 
   // The garden needs these two rows for itself.

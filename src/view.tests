@@ -184,6 +184,14 @@ test "the game opens on the rules, and ? brings them back" {
   expect player.press("?").contains("Four poets sit")
 }
 
+test "Space turns between the two pages of the rules, and Enter or ? leaves either" {
+  var player = Player.new(1)
+  expect player.press("? ").contains("A good verse scores")
+  expect player.press(" ").contains("Four poets sit")
+  _ = player.press(each("", " ", "\x1b[B"))
+  expect player.press(each("\r", "?")).contains("Your turn.")
+}
+
 test "r shows every rival's hand" {
   var player = Player.new(1)
   screen = player.press("r")
@@ -298,6 +306,7 @@ test "whatever hides the garden, neither time nor a key makes a move" (seed: u32
     (app.Page.poem, (80, 24)),
     (:rivals, (80, 24)),
     (:rules, (80, 24)),
+    (:points, (80, 24)),
     (:garden, (79, 50)),
     (:garden, (120, 23)),
     (:garden, (1, 1)),
@@ -323,7 +332,7 @@ fn Player.filled_rows(edit self) -> List<Text> {
 
 test "a larger terminal shows all the same rows" {
   var small = Player.new(1), large = Player.new(1, each((81, 28), (80, 29), (120, 50)))
-  for typed in ["2\t", "\r", " ", "1", "p", "r", "?"] {
+  for typed in ["2\t", "\r", " ", "1", "p", "r", "?", " "] {
     _ = (small.press(typed), large.press(typed))
     expect large.filled_rows() == small.filled_rows()
   }
