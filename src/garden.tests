@@ -178,6 +178,10 @@ test "every line of every card fits in its half of the screen" {
   }
 }
 
+test "the longest deal stays clear of a reason's second row" {
+  expect paint.second_row_width < 80 - cup_and_deal(App.new(u32.max_value())).char_count()
+}
+
 test "the longest list of themes to leave behind stays clear of those to link to" {
   var poem = Chain.new([:exile, :ginkgo_leaves, :fishing_boats])
   poem.add(:you, [:heron], first_cup)
