@@ -109,6 +109,21 @@ spec fn total_of(verses: [Verse], seat: Seat) -> Int {
   range_list(1, verses.size).sum(at => points_at(verses, at, seat))
 }
 
+// A new verse earns its poet what its own cup gives, and changes no earlier verse's points.
+pub proof fn points_never_change(poem: Chain, verse: Verse, seat: Seat) {
+  claim every at in 0..poem.verses.size {
+    points_at(poem.verses + [verse], at, seat) == points_at(poem.verses, at, seat)
+  }
+
+  claim total_of(poem.verses + [verse], seat)
+    == total_of(poem.verses, seat)
+      + if verse.author == seat {
+        points_by_the_rules(verse.cards, poem.last().cards, verse.cup?.topic)
+      } else {
+        0
+      }
+}
+
 pub fn Chain.points_of(self, seat: Seat) -> Int {
   claim result == total_of(@verses, seat)
 

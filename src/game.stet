@@ -439,6 +439,18 @@ fn finish_answer(
   seat: Seat,
   is_chain_dead: Bool,
 ) {
+  spec floats_next = old cup < 5
+    and not is_chain_dead
+    and every at, poet in old poets { at == Int(seat) or poet.has_answered }
+  claim moves == old moves + 1 and cup == old cup + Int(floats_next)
+  claim every at, was in old poets {
+    poets[at].hand == was.hand
+      and poets[at].cups_drunk == was.cups_drunk
+      and poets[at].moved_at == (if at == Int(seat) { moves } else { was.moved_at })
+      and poets[at].spent == (if floats_next { 0 } else { was.spent })
+      and poets[at].has_answered == (not floats_next and (at == Int(seat) or was.has_answered))
+  }
+
   moves += 1
   poets[Int(seat)].moved_at = moves
   poets[Int(seat)].has_answered = true

@@ -97,6 +97,8 @@ fn flows_of(verse: [Card], last: [Card]) -> List<Theme> {
 
 // Returns how many cards a verse needs to be in measure after `last`.
 pub fn measure_after(last: [Card]) -> Size? {
+  claim every verse: List<Card> { (verse.size == result) == alternates(verse, last) }
+
   match last.size {
     1 | 2 => 3
     3 => 2
@@ -108,13 +110,20 @@ pub fn reason_for(verse: [Card], last: [Card], topic: Theme?) -> Reason {
   claim result.points() == points_by_the_rules(verse, last, topic)
   claim names_the_themes(result, verse, last, topic)
 
-  Reason {
+  reason = Reason {
     links: Theme.all.filter(theme => has_theme(verse, theme) and has_theme(last, theme)),
     is_in_measure: verse.size == measure_after(last),
     flows: flows_of(verse, last),
     fresh: Theme.all.filter(theme => has_theme(verse, theme) and not has_theme(last, theme)),
     topic: if topic is some(theme) and has_theme(verse, theme) { theme } else { none },
   }
+
+  prove reason.links.size
+    == Theme.all.count(theme => carries(verse, theme) and carries(last, theme))
+  prove reason.fresh.size
+    == Theme.all.count(theme => carries(verse, theme) and not carries(last, theme))
+  prove reason.is_in_measure == alternates(verse, last)
+  reason
 }
 
 fn Reason.measure_points(self) -> Int {
