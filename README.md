@@ -11,11 +11,15 @@ Five cups float down, one after another, and each is six breaths away. Whoever h
 
 A verse is one to three cards from your hand, in order, of one season at most. It has to share a theme with the last verse, share none with the verse before that, and bring a fresh theme for the next poet. Three cards are read as lines of 5, 7 and 5 syllables, and two as 7 and 7. The most points wins. If no card is left that can link, the game ends early, and the points stand.
 
+Each cup has a topic. Cups 1, 3 and 5 carry the three seasons after the host's, and cups 2 and 4 two other themes. The garden shows all five, and ★ marks the present one and the cards that have it. Nobody has to use the topic, and it's barred like any theme while it's in the verse before last. A verse is in measure if it has two cards after a verse of three, or three after a verse of one or two.
+
 | Points | For |
 |-|-|
 | 3, link | each theme shared with the last verse |
+| the link points again, measure | a verse that's in measure |
 | 2, flow | each card that shares a theme with the card before it. Your first card follows the last verse's final one |
 | 1, fresh | each theme that the last verse doesn't have |
+| 5, topic | a verse that has the topic of the cup it answers, once |
 
 | Key | What it does |
 |-|-|
@@ -23,29 +27,30 @@ A verse is one to three cards from your hand, in order, of one season at most. I
 | a to e | Put that card into your verse, or take it out. If you're drafting with a full hand, let it go |
 | Tab, Backspace | Arrange your best verse, or take back its last card |
 | Enter | Recite |
-| Space | Wait for another turn, or hurry a rival |
+| Space | Wait for another turn, hurry a rival, or turn the page of the rules |
 | x | Drink the cup |
 | p, r, ? | Show the poem with the reason for each link, the rivals' hands, or the rules |
 | s | Save the finished poem in the working folder, as poem-42.txt for deal 42 |
 | n, q | Deal again after the end, or quit |
 
 ## What's proved
-- **Verses.** Every verse after the host's shares a theme with the verse before it, and none with the verse before that. It has one to three cards, one season at most and a fresh theme. On their turn, a poet can recite any such verse from their hand, and no other.
+- **Verses.** Every verse after the host's shares a theme with the verse before it, and none with the verse before that. It has one to three cards, one season at most and a fresh theme. On their turn, a poet can recite any such verse from their hand, and no other, whatever the topic or the measure.
 - **Cards.** Each card is always in exactly one place: the deck, the stream, a hand or the poem. So none is recited twice. The stream always has five, which float down in order from the deck, and a card that's let go goes under the deck. Answering a cup moves only the cards that are recited.
-- **Points.** A link's points follow the table above, and its reason has exactly the linking, flowing and fresh themes. A poet's score is the sum of their links, and the leaders are those with the most. Putting those on the screen is only tested.
+- **Topics.** Cups 1, 3 and 5 carry the three seasons after the host's, in order, and cups 2 and 4 two different themes that aren't seasons. No move changes them.
+- **Points.** A link's points follow the table above, and its reason has exactly the linking, flowing and fresh themes, and the topic if the verse has it. A verse is scored by the topic of the cup that it answered, and no later move changes its points. A verse that you're arranging is scored for the cup that you'll answer next. A poet's score is the sum of their links, and the leaders are those with the most. Putting those on the screen is only tested.
 - **Turns.** Of the poets who haven't answered the cup, the one who has spent the least time drafts next. A tie goes to whoever drafted or answered longest ago. That poet can take any card within reach that they have room for. Nobody moves out of turn, or for a cup that they've answered, and a move that's refused leaves the game as it was.
 - **Time.** A card costs one breath more for each place upstream, and nobody spends more than six on a cup. A poet who spends the last one has to recite or drink in that turn, and can't drink any sooner. The next cup floats once all four have answered, unless the game has ended, and starts them level.
 - **The end.** The game ends just when each poet has answered five cups, or no verse from the cards in the deck, the stream and the hands could follow the last one. Nobody drinks for a cup that never came. A game has at most 140 drafts and answers. Until it ends, the poet whose turn it is always has a move.
-- **The best verse.** The search that Tab and the rivals use finds a verse if the cards make one, and no other verse from them scores more. Tab's verse is the best in your whole hand.
-- **Rivals.** A rival always finishes its turn, by the same moves as you, without a refusal or a panic. It never drinks a cup while its hand makes a verse. Its choice doesn't depend on the order of the deck. It's given your real hand, and the breaths that you'll have at your next turn, until you've answered the last cup. What it makes of those is only tested.
+- **The best verse.** The search that Tab and the rivals use finds a verse if the cards make one, and no other verse from them scores more. Tab's verse is the best in your whole hand, for the cup that you'll answer next.
+- **Rivals.** A rival always finishes its turn, by the same moves as you, without a refusal or a panic. It never drinks a cup while its hand makes a verse. Its choice doesn't depend on the order of the deck. It's given the topics of this cup and the next, and your real hand, with the breaths and the topic that you'll have at your next turn, until you've answered the last cup. What it makes of those is only tested.
 - **Saving.** Only a finished game's own chain is saved, and it only counts as saved once the file has been written. A new deal never counts as saved. Turning the chain into text is only tested.
 
 The compiler checks that the program's only way to touch a file is a call that creates a new one, and never replaces one.
 
 ## What's only tested
-- The rivals' judgment: that they work out what each pick leaves you, take what would help you, don't let a verse's card go and then drink, and play to their tempers.
-- The shuffle.
-- The screens. At every move of generated games, the garden, the poem and the rivals' hands are compared with the game, and have to fit 80 by 24. The verse that you're arranging is shown whole for every length of line, with its reason or its fault, and "eyeing you" is shown beside every card and answer. A finished game says who won, and why if it ended early, and invites no move.
+- The rivals' judgment: that they work out what each pick leaves you, take what would help you, don't let a verse's card go and then drink, keep cards for the next topic, and play to their tempers. Over 200 deals, at least seven in ten of their verses have to be in measure, and they may drink one cup in six at most.
+- The shuffle, and that any two of the ten other themes can be the topics of cups 2 and 4.
+- The screens. At every move of generated games, the garden, the poem and the rivals' hands are compared with the game, and have to fit 80 by 24. That includes the topics and their stars, a barred topic, the measure, and where each cup's verses begin. The longest reasons are shown whole. The verse that you're arranging is shown whole for every length of line, with its reason or its fault, and "eyeing you" is shown beside every card and answer. A finished game says who won, and why if it ended early, and invites no move.
 - The keys. Each key that makes a move is tried at every point of those games. None is lost if they come fast, and nothing moves while the garden is out of sight.
 - The wording of reasons and refusals, and the rivals' pauses.
 - The text and the name of the saved poem, even when the disk fails or several games save at once.
