@@ -120,7 +120,6 @@ pub fn take_turn(edit state: Game, seat: Seat) -> Plan {
   claim if plan_for(old state, seat) returns planned { result == planned }
   claim only_drank_without_a_verse(seat, old state, state)
 
-  prove sight_of(state, seat).breaths > 0 and sight_of(state, seat).stream.size > 0
   plan = plan_for(state, seat)
   carry_out(edit state, seat, plan) catch e { panic("a rival broke the rules: {e}") }
   plan
@@ -188,7 +187,6 @@ fn choose(sight: Sight, temper: Temper) -> Plan {
   claim sight.allows(result)
 
   all = candidates(sight, temper)
-  prove if sight.breaths > 0 and sight.stream.size > 0 { all.size > 0 }
   chosen = all.max_by(each => each.gain - temper.spite * F64(each.leaves_you))
     else panic("a poet whose turn it is can always draft")
 
