@@ -20,9 +20,8 @@ None.
 ## Other rules
 - The deck has 85 cards: one for each pair of 14 themes, except for pairs of seasons.
 - The host opens with one of four verses, which scores for nobody. Each poet starts with three cards, and you go first.
-- Cups 1, 3 and 5 carry the three seasons after the host's, in the year's order. Cups 2 and 4 carry two different themes that aren't seasons. Those depend only on the deal's number, and don't change the cards that it gives.
-- A verse that has its cup's topic earns 5 more, once. Nobody has to use the topic, and one that's in the verse before last is barred like any theme.
-- A verse of two cards after three, or of three after one or two, is in measure, and earns its link points again. The host's verse has three, and a drunk cup or a new cup changes nothing.
+- The topics of cups 2 and 4 depend only on the deal's number, and don't change the cards that it gives.
+- For the measure, the host's verse has three cards, and a drunk cup or a new cup changes nothing.
 - Once you've answered a cup, a verse that you arrange can only answer the next one, so its reason and Tab go by the next cup's topic. After your fifth answer they count no topic. Cards are still marked by the present cup's.
 - The poem's page and the saved poem mark each cup's first verse with the cup's number and topic. A cup for which nobody recited has no mark.
 - The linking rule binds whole verses. An image that connects with the image just before it earns points, but doesn't have to.
@@ -39,7 +38,7 @@ None.
 - While the window is too small, rivals wait, and you can only quit.
 - Once you've answered a cup, rivals judge what they leave you by the next cup's topic. One who waits still judges it by the present chain.
 - Rivals value the cards that they keep, even on the last cup. Other things being equal, they keep a card with the next cup's topic.
-- Komachi waits most and Narihira least. Over a few hundred deals, at least seven in ten of the rivals' verses are in measure, and they drink one cup in six at most.
+- Komachi waits most, and Narihira least.
 - A rival is shown as "eyeing you" when it has given up a pick that it rates over a point better than the one it made, in order to leave you less. That includes reciting without taking a card.
 - If a poem's name is taken, it's saved as poem-42-2.txt, and so on. A game in progress isn't saved.
 - Esc counts however soon another key follows it, so Alt and a key count as Esc and then that key. Ctrl-H is Backspace.
