@@ -1,7 +1,7 @@
 # Notes
 
 ## Open questions
-None.
+- With `--season`, what should lie where the deal had the new opening's cards? The ticket keeps the stream, the hands and the deck as the number gives them. But the host's three cards come from the same 85, so they'd be in two places, against rule 2. For now the two openings trade places, and no other card moves. In deal 41 with summer, Wild geese floats in second, in place of Rice planting. In about half of the deals that change season, this shows in the first stream or a hand.
 
 ## Rules that must always hold
 1. Every verse in the poem shares a theme with the verse before it, and none with the verse before that.
@@ -16,10 +16,14 @@ None.
 10. The game ends just when everyone has answered five cups, or no verse from the unrecited cards could follow the last one.
 11. A verse is scored by the topic of the cup that it answered, and its points never change afterwards.
 12. A topic or the measure never decides whether a verse may be recited.
+13. With a season given, every deal opens with that season's verse, and cups 1, 3 and 5 follow on from it.
+14. The same number and season always give the same deal.
+15. Without a season, each number gives exactly the deal that it always has.
 
 ## Other rules
 - The deck has 85 cards: one for each pair of 14 themes, except for pairs of seasons.
 - The host opens with one of four verses, which scores for nobody. Each poet starts with three cards, and you go first.
+- If `--season` changes a deal's opening, the first card of the deal's own opening lies where the new one's first card would have, and likewise the second and the third.
 - The topics of cups 2 and 4 depend only on the deal's number, and don't change the cards that it gives.
 - For the measure, the host's verse has three cards, and a drunk cup or a new cup changes nothing.
 - Once you've answered a cup, a verse that you arrange can only answer the next one, so its reason and Tab go by the next cup's topic. After your fifth answer they count no topic. Cards are still marked by the present cup's.
