@@ -10,6 +10,23 @@ test "a seed always deals the same game" {
   expect Game.new(7) == Game.new(7) and Game.new(7).stream != Game.new(8).stream
 }
 
+// Every card of a new deal, in the order of their places, beginning with the host's.
+fn Game.layout(self) -> List<Card> {
+  @chain.last().cards + @stream + @poets.flat_map(poet => poet.hand) + @deck
+}
+
+test "each number gives the cards and the topics that it always has" {
+  var checksum = 0
+  for seed in 0..3000 {
+    game = Game.new(u32(seed))
+    for item in game.layout().map(card => Int(card)) + game.topics.map(topic => Int(topic)) {
+      checksum = (checksum * 101 + item) % 1_000_000_007
+    }
+  }
+
+  expect checksum == 721_556_685
+}
+
 test "the host's verses keep to one season" {
   for opening in openings {
     expect Theme.all.count(theme => theme.is_season and link.has_theme(opening, theme)) == 1
