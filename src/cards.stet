@@ -17,6 +17,13 @@ pub table Theme | is_season: Bool {
   memory        | false
 }
 
+pub table Season | theme: Theme {
+  spring         | :spring
+  summer         | :summer
+  autumn         | :autumn
+  winter         | :winter
+}
+
 pub table Card  | first: Theme | second: Theme {
   hazy_moon     | :spring      | :night
   petal_raft    | :spring      | :water

@@ -1,7 +1,7 @@
 // A game in progress. Every poet, human or not, changes it only through these moves.
 import random
 import ./arrange { is_drawn_from, makes_a_verse }
-import ./cards { Card, Theme }
+import ./cards { Card, Season, Theme }
 import ./chain { Chain, Cup, Seat, Verse }
 import ./link { carries, is_allowed }
 import ./topics { follow_the_host }
@@ -11,7 +11,7 @@ pub const breaths_per_cup = 6
 pub const stream_size = 5
 pub const hand_limit = 5
 
-// The host begins with one of these, so that the poem opens in one season.
+// The host begins with one of these. There's one for each season, in order.
 const openings: [[Card; 3]; 4] = [
   [:hazy_moon, :petal_raft, :heron],
   [:fireflies, :rice_planting, :fishing_boats],
@@ -143,7 +143,15 @@ fn leave_out(opening: [Card; 3], cards: [Card]) -> List<Card> {
   cards.filter(card => not opening.has(card))
 }
 
-pub fn Game.new(seed: u32) -> Game {
+// The host takes each card of `opening` from the deck, and leaves one of `unused` in its place.
+fn trade(edit deck: List<Card>, opening: [Card; 3], unused: [Card; 3]) {
+  for edit card in deck {
+    if opening.find(card) is some(at) { card = unused[at] }
+  }
+}
+
+// Without a season, the seed chooses the host's verse too.
+pub fn Game.new(seed: u32, season: Season? = none) -> Game {
   claim result.cup == 1 and result.turn() == :you and result.drafter is none
   claim follow_the_host(result.topics, result.chain.last().cards)
   claim every poet in result.poets {
@@ -151,14 +159,18 @@ pub fn Game.new(seed: u32) -> Game {
   }
 
   var rng = random.new(seed)
-  opening = openings[rng.below(openings.size)]
-  var deck = leave_out(opening, Card.all)
+  drawn = openings[rng.below(openings.size)]
+  var deck = leave_out(drawn, Card.all)
   prove every card: Card { copies_in(Card.all, card) == 1 }
   prove deck.size >= 82
-  prove every card in Card.all { copies_in(opening, card) == Int(opening.has(card)) }
-  prove every card in Card.all { copies_in(deck, card) == Int(not opening.has(card)) }
+  prove every card in Card.all { copies_in(drawn, card) == Int(drawn.has(card)) }
+  prove every card in Card.all { copies_in(deck, card) == Int(not drawn.has(card)) }
   rng.shuffle(edit deck)
-  prove every card in Card.all { copies_in(deck, card) + copies_in(opening, card) == 1 }
+  prove every card in Card.all { copies_in(deck, card) + copies_in(drawn, card) == 1 }
+
+  // The season comes in after the shuffle, so that every other card lies where the seed put it.
+  opening = if season is some(chosen) { openings[Int(chosen)] } else { drawn }
+  trade(edit deck, opening, drawn)
   stream = deal(edit deck, stream_size)
   poets = [
     Poet { hand: deal(edit deck, starting_hand) },

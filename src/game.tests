@@ -27,6 +27,37 @@ test "each number gives the cards and the topics that it always has" {
   expect checksum == 721_556_685
 }
 
+test "a season sets the opening and cups 1, 3 and 5, and the seed cups 2 and 4" (seed: u32) {
+  (season, opening, [first, third, fifth]) = each(
+    (Season.spring, [Card.hazy_moon, :petal_raft, :heron], [Theme.summer, :autumn, :winter]),
+    (:summer, [:fireflies, :rice_planting, :fishing_boats], [:autumn, :winter, :spring]),
+    (:autumn, [:silver_grass, :wild_geese, :gulls], [:winter, :spring, :summer]),
+    (:winter, [:snowy_peak, :woodsmoke, :charcoal_fire], [:spring, :summer, :autumn]),
+  )
+
+  (own, game) = (Game.new(seed), Game.new(seed, season))
+  expect game.chain.last().cards == opening and game == Game.new(seed, season)
+  expect game.topics == [first, own.topics[1], third, own.topics[3], fifth]
+  expect (game == own) == (own.chain.last().cards == opening)
+}
+
+test "with a season, the two openings trade places, and no other card moves" (seed: u32) {
+  found = Game.new(seed, each(Season.all)).layout()
+  var expected = Game.new(seed).layout()
+  for line in 0..3 {
+    expected.swap(line, expected.find(found[line]) else panic("a card is lost"))
+  }
+
+  expect found == expected and Set.of(found).size == 85
+}
+
+test "a card that the host takes from the deck or a hand is replaced there" {
+  expect Game.new(41).deck[..3] == [:ginkgo_leaves, :rice_planting, :incense]
+  expect Game.new(41, :summer).deck[..3] == [:ginkgo_leaves, :wild_geese, :incense]
+  expect Game.new(44).poet(:shonagon).hand == [:gulls, :plovers, :ginkgo_leaves]
+  expect Game.new(44, :autumn).poet(:shonagon).hand == [:charcoal_fire, :plovers, :ginkgo_leaves]
+}
+
 test "the host's verses keep to one season" {
   for opening in openings {
     expect Theme.all.count(theme => theme.is_season and link.has_theme(opening, theme)) == 1
