@@ -1,6 +1,6 @@
 // The state of the interface, and what the player can do to it. It knows nothing about the screen.
 import ./arrange { is_drawn_from }
-import ./cards { Card }
+import ./cards { Card, Season }
 import ./chain { Seat }
 import ./game { Game, Refusal, breaths_per_cup, hand_limit }
 import ./link { Fault, is_allowed, max_images }
@@ -20,6 +20,8 @@ pub type Outcome = waited | recited(points: Int) | drank
 
 pub type App {
   pub readonly seed: u32,
+  // The season that the player wants every deal to open in.
+  pub readonly season: Season? = none,
   pub readonly game: Game,
   pub readonly page: Page = :rules,
   // The verse at the top of the poem's page.
@@ -48,7 +50,9 @@ pub type App {
     @saved_as is none or @saved_as == old @saved_as or poem_file.save returned _
   }
 
-pub fn App.new(seed: u32) -> App { App { seed, game: Game.new(seed) } }
+pub fn App.new(seed: u32, season: Season? = none) -> App {
+  App { seed, season, game: Game.new(seed, season) }
+}
 
 // Turns to a page, or back to the garden if that page is already open. A finished poem opens at its
 // beginning, and an unfinished one at its end.
@@ -77,7 +81,7 @@ pub fn App.drift_cups(edit self) {
 pub fn App.has_unsaved_play(self) -> Bool { @game.moves > 0 and @saved_as is none }
 
 // The deals go round, so the largest is followed by 0.
-pub fn App.deal_again(edit self) { self = App { ..App.new(@seed +% 1), page: :garden } }
+pub fn App.deal_again(edit self) { self = App { ..App.new(@seed +% 1, @season), page: :garden } }
 
 pub fn App.save(edit self) {
   claim before poem_file.save(poem, seed) {

@@ -2,7 +2,7 @@
 
 import io
 import system { FakeDisk }
-import ./cards { Card, Theme }
+import ./cards { Card, Season, Theme }
 import ./chain { Chain, Seat, first_cup }
 import ./game
 import ./rival
@@ -15,8 +15,8 @@ with Fs, Disk, FileInfo, FileControl = FakeDisk.new()
 type Player { state: App, session: ui.Session }
 
 // Returns a player who has gone past the rules.
-fn Player.new(seed: u32, size: (Int, Int) = (80, 24)) -> Player {
-  var state = App.new(seed)
+fn Player.new(seed: u32, size: (Int, Int) = (80, 24), season: Season? = none) -> Player {
+  var state = App.new(seed, season)
   state.toggle(:garden)
   Player { state, session: ui.Session.new(size) }
 }
@@ -225,11 +225,15 @@ test "n deals again only after the end, and asks first if the poem isn't saved" 
   expect player.press("sn").contains("Cup 1 of 5 · deal 1")
 }
 
-test "whatever is pressed, the game can be finished" (seed: u32, choices: List<u8>) {
+test "whatever is pressed, the game can be finished" (
+  seed: u32,
+  season: Season?,
+  choices: List<u8>,
+) {
   typed = [
     "1", "2", "3", "5", "a", "b", "c", "e", "\t", "\r", " ", " ", " ", "x", "\x7f", "p", "r", "s",
   ]
-  var player = Player.new(seed)
+  var player = Player.new(seed, season: season)
   for choice in choices {
     _ = player.press(typed[choice % typed.size])
     expect player.state.verse.all(card => player.state.game.poet(:you).hand.has(card))
@@ -691,4 +695,94 @@ test "the longest reason is whole as it's arranged, as the last verse and on the
     expect shows_reason(screen, reason)
     expect words.lines_of(verse).all(line => screen.contains(line))
   }
+}
+
+// The garden shows a first turn, with a host's verse that begins this way, and these topics.
+fn Player.expect_opening(edit self, verse: Str, topics: [Str; 5]) {
+  rows = @screen().lines().map(row => Text(row.trim()))
+  expect rows[0].ends_with("Link to · The host") and rows[1..4].join(" / ").starts_with(verse)
+  for at, topic in topics { expect rows[7].contains(" {at + 1} {topic} ") }
+}
+
+// What's on one row of the stream's cards, which begin on row 8, or of yours, which begin on 16.
+fn Player.on_cards(edit self, row: Size) -> List<Text> { samples.on_cards(@screen().lines()[row]) }
+
+test "deal 41 in summer has its own cards, under another opening and other topics" {
+  var player = Player.new(41, season: :summer), plain = Player.new(41)
+  player.expect_opening(
+    "the night's first firefly / rice planters wade through the sky / torches on dark waves",
+    ["Autumn", "Hills", "Winter", "Travel", "Spring"],
+  )
+  expect player.on_cards(8)
+    == ["1 Maple river", "2 Midnight bell", "3 Far ridge", "4 Name in sand", "5 Paper kite"]
+  expect player.on_cards(16) == ["a Frosty stars", "b High pass", "c Hermit"]
+  expect player.on_cards(9)[0].ends_with("★") and not player.on_cards(17)[0].ends_with("★")
+  expect player.state.game.poets == plain.state.game.poets
+}
+
+test "in deal 41, a verse links to the summer opening that doesn't link to the deal's own" {
+  var player = Player.new(41, season: :summer), plain = Player.new(41)
+  expect player.reason_after("ab")
+    == "+11 = 3 link (Night) + 3 measure + 2 flow (Night) + 3 fresh (Winter Hills Travel)"
+  expect plain.state.game.chain.last().cards[0].has(:autumn)
+  expect plain.press("ab\r").contains("It shares no theme with the last verse.")
+  expect plain.state.game.moves == 0
+}
+
+test "a poem is scored and saved in the season that was chosen" {
+  var player = Player.new(41, season: :summer)
+  expect player.reason_after("1d")
+    == "+11 = 3 link (Water) + 2 flow (Water) + 1 fresh (Autumn) + 5 topic (Autumn)"
+  expect player.on_cards(8)[4] == "5 Ginkgo leaves"
+  expect player.press("\r").contains("took Maple river, recited +11")
+  player.play_to_the_end()
+  _ = player.press("s")
+  expect io.read_text("poem-41.txt").starts_with("""
+    Before the Cup Arrives
+    Linked verse from the garden stream, deal 41
+
+    the night's first firefly
+    rice planters wade through the sky
+    torches on dark waves                     The host
+
+    -- Cup 1: Autumn --
+
+    {words.lines_of([:maple_river])[0].pad_end(42)}You
+    """)
+}
+
+test "choosing a deal's own season changes neither the game nor its saved poem" {
+  var player = Player.new(41, season: :autumn), plain = Player.new(41)
+  player.play_to_the_end()
+  plain.play_to_the_end()
+  expect player.state.game == plain.state.game and player.screen() == plain.screen()
+  _ = (player.press("s"), plain.press("s"))
+  expect io.read_text("poem-41.txt") == io.read_text("poem-41-2.txt")
+}
+
+test "n deals again in the season that was chosen" {
+  var player = Player.new(43, season: :spring)
+  player.expect_opening("a hazy spring moon", ["Summer", "Night", "Autumn", "Wind", "Winter"])
+  player.play_to_the_end()
+  expect player.press("sn").contains("deal 44")
+  player.expect_opening("a hazy spring moon", ["Summer", "Night", "Autumn", "Water", "Winter"])
+  expect player.on_cards(16) == ["a Lotus", "b Snow tracks", "c Ruined fort"]
+}
+
+test "a deal's own season carries on to the next only if it was chosen" {
+  is_chosen = each(false, true)
+  var player = Player.new(43, season: if is_chosen { :autumn } else { none })
+  expect player.state.game.chain.last().cards[0].has(:autumn)
+  player.play_to_the_end()
+  expect player.press("nn").contains("deal 44")
+  expect player.state.game.chain.last().cards[0].has(if is_chosen { :autumn } else { :winter })
+}
+
+test "deal 43 can open in the snow" {
+  var player = Player.new(43, season: :winter)
+  player.expect_opening(
+    "first snow on the peak / the woodcutter heads for home / the last warm charcoal",
+    ["Spring", "Night", "Summer", "Wind", "Autumn"],
+  )
+  expect player.on_cards(16) == ["a Bush warbler", "b Peach buds", "c Parting"]
 }
