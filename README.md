@@ -3,8 +3,11 @@
 A card drafting game of linked verse, for a terminal of at least 80 by 24. You sit by a garden stream in old Kyoto with three computer poets. Draft images from the water, and before the cup reaches you, recite a verse that links to the last one and leaves the one before that behind.
 
     stet build
-    tmp/main              # a fresh deal
-    tmp/main --seed 42    # the same deal each time
+    tmp/main                  # a fresh deal
+    tmp/main --seed 42        # the same deal each time
+    tmp/main --season winter  # the host opens in winter
+
+`--season` takes spring, summer, autumn or winter, in any capitals, with or without `--seed`, and it holds when n deals again. The deal's number still gives the cards, and the topics of cups 2 and 4. But the host needs three cards for that season's verse, so wherever the number puts those, you'll find the three from the verse that it replaced.
 
 ## How to play
 Five cups float down, one after another, and each is six breaths away. Whoever has spent the fewest breaths goes next. On your turn, take a card from the stream, and then recite or wait. The nearest card costs one breath and the farthest five. You can also recite without taking a card. If the cup arrives and you have no verse, you drink it and score nothing.

@@ -24,6 +24,13 @@ pub table Season | theme: Theme {
   winter         | :winter
 }
 
+pub Season is Shown, FromText {
+  misfit = "has to be spring, summer, autumn or winter"
+
+  fn text(self) -> Text { @name }
+  fn read(text: Str) -> Season? { Season.from_name(text.lower_ascii()) }
+}
+
 pub table Card  | first: Theme | second: Theme {
   hazy_moon     | :spring      | :night
   petal_raft    | :spring      | :water

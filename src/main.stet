@@ -1,4 +1,4 @@
-// cup [--seed N]
+// cup [--seed N] [--season NAME]
 //
 // Before the Cup Arrives, a card drafting game of linked verse.
 import cli
@@ -7,6 +7,7 @@ import screen_io { ScreenIo }
 import terminal
 import extra/term_ui as ui
 import ./app { App }
+import ./cards { Season }
 import ./game { Game }
 import ./poem_file
 import ./rival
@@ -24,10 +25,11 @@ claim never uses Game.drink except [App.drink, rival.take_turn]
 
 // Before the Cup Arrives: a card drafting game of linked verse.
 data Options {
-  seed: u32?,  // deal the same cards as an earlier game
+  seed: u32?,       // deal the same cards as an earlier game
+  season: Season?,  // have the host open in spring, summer, autumn or winter
 }
 
-Options is cli.Cli { seed as "--seed N" }
+Options is cli.Cli { seed as "--seed N", season as "--season NAME" }
 
 // A seed that's chosen for the player is short enough to pass on to a friend.
 const fresh_seeds = 1_000_000
@@ -52,7 +54,7 @@ fn run_on_screen(edit app: App) -> ui.Ending {
 
 fn main() -> u8 {
   options = cli.read<Options>("cup") catch e { return cli.report(e) }
-  var app = App.new(options.seed else u32(Random.below(fresh_seeds)))
+  var app = App.new(options.seed else u32(Random.below(fresh_seeds)), options.season)
   ending = run_on_screen(edit app) catch e {
     return io.report(1, "cup: can't use the terminal: {e}")
   }

@@ -59,6 +59,39 @@ test "a seed that's out of range is refused" {
   expect main() == 2
 }
 
+test "--season chooses the opening, in any capitals, before or after --seed or without it" {
+  run_as_written()
+  (name, word) =
+    each(("Spring", "hazy"), ("summer", "firefly"), ("auTUmn", "geese"), ("WINTER", "woodcutter"))
+  Env.arguments =
+    each(["--season", name], ["--seed", "43", "--season", name], ["--season", name, "--seed", "43"])
+
+  // The poem's page has the host's verse, and no other cards.
+  Stdin.after(1s, "p")
+  Stdin.after(2s, "q")
+  expect main() == 0 and Stdout.out.contains(word)
+  expect Env.arguments.size == 2 or Stdout.out.contains("deal 43")
+}
+
+test "any other season is refused in a line that lists the four, and nothing is drawn" {
+  Env.arguments = ["--season", each("fall", "night", "", "win", "winter ", "0", "spring\nsummer")]
+  expect main() == 2 and Stdout.out.is_empty() and Log.lines.size == 1
+  expect Log.lines[0].contains("spring, summer, autumn or winter")
+}
+
+test "--season needs a name" {
+  Env.arguments = each(["--season"], ["--season", "--seed", "41"], ["--seed", "41", "--season"])
+  expect main() == 2 and Stdout.out.is_empty() and Log.lines.size == 1
+}
+
+test "the help gives --season and its names" {
+  _ = cli.parse<Options>("cup", ["--help"]) catch e { expect cli.report(e) == 0 }
+
+  expect Stdout.out.contains(
+    "--season NAME  have the host open in spring, summer, autumn or winter"
+  )
+}
+
 // Returns the state after these keys arrive all at once, as they can over a slow connection.
 fn after_typing(typed: Str) -> App {
   var state = App.new(1)
