@@ -50,7 +50,12 @@ pub type App {
     @saved_as is none or @saved_as == old @saved_as or poem_file.save returned _
   }
 
+  claim every method { @season == old @season }
+
 pub fn App.new(seed: u32, season: Season? = none) -> App {
+  claim result.season == season
+  claim if season is some(chosen) { result.game.opens_in(chosen) }
+
   App { seed, season, game: Game.new(seed, season) }
 }
 
@@ -81,7 +86,11 @@ pub fn App.drift_cups(edit self) {
 pub fn App.has_unsaved_play(self) -> Bool { @game.moves > 0 and @saved_as is none }
 
 // The deals go round, so the largest is followed by 0.
-pub fn App.deal_again(edit self) { self = App { ..App.new(@seed +% 1, @season), page: :garden } }
+pub fn App.deal_again(edit self) {
+  claim if @season is some(chosen) { @game.opens_in(chosen) }
+
+  self = App { ..App.new(@seed +% 1, @season), page: :garden }
+}
 
 pub fn App.save(edit self) {
   claim before poem_file.save(poem, seed) {

@@ -143,17 +143,59 @@ fn leave_out(opening: [Card; 3], cards: [Card]) -> List<Card> {
   cards.filter(card => not opening.has(card))
 }
 
-// The host takes each card of `opening` from the deck, and leaves one of `unused` in its place.
-fn trade(edit deck: List<Card>, opening: [Card; 3], unused: [Card; 3]) {
-  for edit card in deck {
-    if opening.find(card) is some(at) { card = unused[at] }
+// Puts each card of `unused` in the place of the card that has the same line in `opening`.
+fn substitute(deck: [Card], opening: [Card; 3], unused: [Card; 3]) -> List<Card> {
+  proved require has_no_repeats(opening)
+  claim result.size == deck.size
+  claim every card: Card {
+    copies_in(result, card)
+      == (if opening.has(card) { 0 } else { copies_in(deck, card) })
+        + (if card == unused[0] { copies_in(deck, opening[0]) } else { 0 })
+        + (if card == unused[1] { copies_in(deck, opening[1]) } else { 0 })
+        + (if card == unused[2] { copies_in(deck, opening[2]) } else { 0 })
   }
+
+  deck.map(card => if opening.find(card) is some(at) { unused[at] } else { card })
+}
+
+// The host takes the cards of `opening` from the deck, and gives back those of `unused`.
+fn trade(edit deck: List<Card>, opening: [Card; 3], unused: [Card; 3]) {
+  proved require openings.has(opening) and openings.has(unused)
+  proved require every card in Card.all { copies_in(deck, card) + copies_in(unused, card) == 1 }
+  claim every card in Card.all { copies_in(deck, card) + copies_in(opening, card) == 1 }
+  claim deck.size == (old deck).size
+
+  prove has_no_repeats(opening) and has_no_repeats(unused)
+  prove opening == unused or every card in opening { not unused.has(card) }
+  prove every card: Card { Card.all.has(card) }
+  prove every card: Card { copies_in(opening, card) == Int(opening.has(card)) }
+  prove every card: Card { copies_in(unused, card) == Int(unused.has(card)) }
+  prove every card: Card { copies_in(deck, card) == Int(not unused.has(card)) }
+  if opening != unused { deck = substitute(deck, opening, unused) }
+}
+
+// The verse is one of the host's four, and has this season and no other.
+spec fn is_opening_of(verse: [Card], season: Season) -> Bool {
+  (any opening in openings { verse == opening[..] }) and every theme in Theme.all {
+    (theme.is_season and carries(verse, theme)) == (theme == season.theme)
+  }
+}
+
+fn opening_of(season: Season) -> [Card; 3] {
+  claim is_opening_of(result, season) by { cases season }
+
+  openings[Int(season)]
+}
+
+pub spec fn Game.opens_in(self, season: Season) -> Bool {
+  is_opening_of(@chain.verses[0].cards, season) and follow_the_host(@topics, @chain.verses[0].cards)
 }
 
 // Without a season, the seed chooses the host's verse too.
 pub fn Game.new(seed: u32, season: Season? = none) -> Game {
   claim result.cup == 1 and result.turn() == :you and result.drafter is none
   claim follow_the_host(result.topics, result.chain.last().cards)
+  claim if season is some(chosen) { result.opens_in(chosen) }
   claim every poet in result.poets {
     poet.spent == 0 and not poet.has_answered and poet.hand.size == 3
   }
@@ -169,7 +211,7 @@ pub fn Game.new(seed: u32, season: Season? = none) -> Game {
   prove every card in Card.all { copies_in(deck, card) + copies_in(drawn, card) == 1 }
 
   // The season comes in after the shuffle, so that every other card lies where the seed put it.
-  opening = if season is some(chosen) { openings[Int(chosen)] } else { drawn }
+  opening = if season is some(chosen) { opening_of(chosen) } else { drawn }
   trade(edit deck, opening, drawn)
   stream = deal(edit deck, stream_size)
   poets = [
@@ -191,12 +233,21 @@ pub fn Game.new(seed: u32, season: Season? = none) -> Game {
       == 1
   }
 
+  prove every card in Card.all {
+    poets.sum(poet => copies_in(poet.hand, card))
+      == copies_in(poets[0].hand, card)
+        + copies_in(poets[1].hand, card)
+        + copies_in(poets[2].hand, card)
+        + copies_in(poets[3].hand, card)
+  }
+
   poem = Chain.new(copy opening[..])
   prove every card in Card.all {
     poem.verses.sum(verse => copies_in(verse.cards, card)) == copies_in(opening, card)
   }
 
   proof the_host_can_be_followed(poem)
+  prove if season is some(chosen) { is_opening_of(poem.verses[0].cards, chosen) }
 
   // The topics are drawn last, so that they don't change the cards that a deal gives.
   Game { deck, stream, poets, chain: poem, topics: topics.choose(opening, edit rng) }
