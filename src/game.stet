@@ -253,6 +253,11 @@ pub fn Game.new(seed: u32, season: Season? = none) -> Game {
   Game { deck, stream, poets, chain: poem, topics: topics.choose(opening, edit rng) }
 }
 
+pub proof fn a_season_leaves_cups_two_and_four(seed: u32, season: Season) {
+  claim Game.new(seed, season).topics[1] == Game.new(seed).topics[1]
+  claim Game.new(seed, season).topics[3] == Game.new(seed).topics[3]
+}
+
 proof fn the_host_can_be_followed(poem: Chain) {
   require poem.verses.size == 1, any opening in openings { poem.last().cards == opening[..] }
   claim not poem.is_dead()
