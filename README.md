@@ -40,6 +40,7 @@ Each cup has a topic. Cups 1, 3 and 5 carry the three seasons after the host's, 
 - **Verses.** Every verse after the host's shares a theme with the verse before it, and none with the verse before that. It has one to three cards, one season at most and a fresh theme. On their turn, a poet can recite any such verse from their hand, and no other, whatever the topic or the measure.
 - **Cards.** Each card is always in exactly one place: the deck, the stream, a hand or the poem. So none is recited twice. The stream always has five, which float down in order from the deck, and a card that's let go goes under the deck. Answering a cup moves only the cards that are recited.
 - **Topics.** Cups 1, 3 and 5 carry the three seasons after the host's, in order, and cups 2 and 4 two different themes that aren't seasons. No move changes them.
+- **The season.** With a season given, the first deal and each new one open with that season's verse, and cups 1, 3 and 5 follow on from it. Cups 2 and 4 have the topics that the number gives without it. Reading the option is only tested.
 - **Points.** A link's points follow the table above, and its reason has exactly the linking, flowing and fresh themes, and the topic if the verse has it. A verse is scored by the topic of the cup that it answered, and no later move changes its points. A verse that you're arranging is scored for the cup that you'll answer next. A poet's score is the sum of their links, and the leaders are those with the most. Putting those on the screen is only tested.
 - **Turns.** Of the poets who haven't answered the cup, the one who has spent the least time drafts next. A tie goes to whoever drafted or answered longest ago. That poet can take any card within reach that they have room for. Nobody moves out of turn, or for a cup that they've answered, and a move that's refused leaves the game as it was.
 - **Time.** A card costs one breath more for each place upstream, and nobody spends more than six on a cup. A poet who spends the last one has to recite or drink in that turn, and can't drink any sooner. The next cup floats once all four have answered, unless the game has ended, and starts them level.
@@ -53,6 +54,7 @@ The compiler checks that the program's only way to touch a file is a call that c
 ## What's only tested
 - The rivals' judgment: that they work out what each pick leaves you, take what would help you, don't let a verse's card go and then drink, keep cards for the next topic, and play to their tempers. Over 200 deals, at least seven in ten of their verses have to be in measure, and they may drink one cup in six at most.
 - The shuffle, and that any two of the ten other themes can be the topics of cups 2 and 4.
+- That the same number and season give the same deal, in which the two openings have traded places and no other card has moved. Without a season, 3,000 deals are checked against what they have always been.
 - The screens. At every move of generated games, the garden, the poem and the rivals' hands are compared with the game, and have to fit 80 by 24. That includes the topics and their stars, a barred topic, the measure, and where each cup's verses begin. The longest reasons are shown whole. The verse that you're arranging is shown whole for every length of line, with its reason or its fault, and "eyeing you" is shown beside every card and answer. A finished game says who won, and why if it ended early, and invites no move.
 - The keys. Each key that makes a move is tried at every point of those games. None is lost if they come fast, and nothing moves while the garden is out of sight.
 - The wording of reasons and refusals, and the rivals' pauses.
