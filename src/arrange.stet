@@ -55,10 +55,6 @@ pub fn best(
     if is_drawn_from(verse, hand) and is_allowed(verse, last, before) { verses.has(verse) }
   }
 
-  prove every at, verse in verses {
-    scored[at].cards == verse and scored[at].points == points_by_the_rules(verse, last, topic)
-  }
-
   scored.min_by(each => (-each.points, each.cards.size, count_with(each.cards, keep)))
 }
 

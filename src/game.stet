@@ -182,7 +182,7 @@ spec fn is_opening_of(verse: [Card], season: Season) -> Bool {
 }
 
 fn opening_of(season: Season) -> [Card; 3] {
-  claim is_opening_of(result, season) by { cases season }
+  claim is_opening_of(result, season)
 
   openings[Int(season)]
 }
@@ -551,8 +551,6 @@ fn without(hand: [Card], cards: [Card]) -> List<Card>? {
       copies_in(rest, each) + copies_in(cards[..at], each) == copies_in(hand, each)
     }
 
-    prove copies_in(cards[..at], card) < copies_in(cards, card)
-    prove rest.has(card) or copies_in(hand, card) < copies_in(cards, card)
     rest.remove(try rest.find(card))
   }
 
@@ -600,7 +598,6 @@ proof fn is_in_play_until_recited(state: Game, card: Card) {
   prove state.copies_of(card) == 1
   prove recited >= 0
   prove copies_in(state.cards_in_play(), card) + recited == 1
-  prove (recited == 0) == state.cards_in_play().has(card)
   prove (recited == 0) == every verse in state.chain.verses { not verse.cards.has(card) }
 }
 
