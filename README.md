@@ -37,17 +37,21 @@ Each cup has a topic. Cups 1, 3 and 5 carry the three seasons after the host's, 
 | n, q | Deal again after the end, or quit |
 
 ## What's proved
+The proofs cover the game's rules. They don't cover how your options and keys reach the game, or how it's put on the screen and into the saved poem's text. Those are only tested.
+
+To answer a cup is to recite a verse or to drink. The host's verse opens the poem, and scores for nobody.
+
 - **Verses.** Every verse after the host's shares a theme with the verse before it, and none with the verse before that. It has one to three cards, one season at most and a fresh theme. On their turn, a poet can recite any such verse from their hand, and no other, whatever the topic or the measure.
 - **Cards.** Each card is always in exactly one place: the deck, the stream, a hand or the poem. So none is recited twice. The stream always has five, which float down in order from the deck, and a card that's let go goes under the deck. Answering a cup moves only the cards that are recited.
 - **Topics.** Cups 1, 3 and 5 carry the three seasons after the host's, in order, and cups 2 and 4 two different themes that aren't seasons. No move changes them.
-- **The season.** With a season given, the first deal and each new one open with that season's verse, and cups 1, 3 and 5 follow on from it. Cups 2 and 4 have the topics that the number gives without it. Reading the option is only tested.
-- **Points.** A link's points follow the table above, and its reason has exactly the linking, flowing and fresh themes, and the topic if the verse has it. A verse is scored by the topic of the cup that it answered, and no later move changes its points. A verse that you're arranging is scored for the cup that you'll answer next. A poet's score is the sum of their links, and the leaders are those with the most. Putting those on the screen is only tested.
+- **The season.** If you choose a season, every deal opens with that season's verse, even when you deal again, and cups 1, 3 and 5 follow on from it. A deal's number gives the same topics for cups 2 and 4 in any season. It's only tested that you get the deal whose number is shown, and that a season moves no cards but the six of the two openings.
+- **Points.** A recited verse's points follow the table above, and its reason has exactly the linking, flowing and fresh themes, and the topic if the verse has it. A verse is scored by the topic of the cup that it answered, and no later move changes its points. A verse that you're arranging is scored for the cup that you'll answer next. A poet's score is the sum of their verses' points, and the winners are those with the most.
 - **Turns.** Of the poets who haven't answered the cup, the one who has spent the least time drafts next. A tie goes to whoever drafted or answered longest ago. That poet can take any card within reach that they have room for. Nobody moves out of turn, or for a cup that they've answered, and a move that's refused leaves the game as it was.
-- **Time.** A card costs one breath more for each place upstream, and nobody spends more than six on a cup. A poet who spends the last one has to recite or drink in that turn, and can't drink any sooner. The next cup floats once all four have answered, unless the game has ended, and starts them level.
-- **The end.** The game ends just when each poet has answered five cups, or no verse from the cards in the deck, the stream and the hands could follow the last one. Nobody drinks for a cup that never came. A game has at most 140 drafts and answers. Until it ends, the poet whose turn it is always has a move.
+- **Time.** A card costs one breath more for each place upstream, and nobody spends more than six on a cup. A poet who spends the last one has to recite or drink in that turn, and can't drink any sooner. Once all four have answered, the next cup floats, unless the game has ended, and everyone has six breaths again.
+- **The end.** The game ends just when each poet has answered five cups, or no verse from the cards in the deck, the stream and the hands could follow the last one. If it ends early, nobody drinks the cups that are left. A game has at most 140 drafts and answers. Until it ends, the poet whose turn it is always has a move.
 - **The best verse.** The search that Tab and the rivals use finds a verse if the cards make one, and no other verse from them scores more. Tab's verse is the best in your whole hand, for the cup that you'll answer next.
-- **Rivals.** A rival always finishes its turn, by the same moves as you, without a refusal or a panic. It never drinks a cup while its hand makes a verse. Its choice doesn't depend on the order of the deck. It's given the topics of this cup and the next, and your real hand, with the breaths and the topic that you'll have at your next turn, until you've answered the last cup. What it makes of those is only tested.
-- **Saving.** Only a finished game's own chain is saved, and it only counts as saved once the file has been written. A new deal never counts as saved. Turning the chain into text is only tested.
+- **Rivals.** A rival always finishes its turn, by the same rules as you, and never crashes the game. It never drinks a cup while its hand makes a verse. Its choice doesn't depend on the order of the deck. It knows the topics of this cup and the next. While you have a cup left to answer, it also knows your hand, and the breaths and the topic of your next turn. That it uses these to weigh what its pick leaves you is only tested.
+- **Saving.** A poem is only saved after the game has ended, and it's that game's poem. It only counts as saved once the file has been written, and a game in progress never does.
 
 The compiler checks that the program's only way to touch a file is a call that creates a new one, and never replaces one.
 
