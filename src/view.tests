@@ -786,3 +786,45 @@ test "deal 43 can open in the snow" {
   )
   expect player.on_cards(16) == ["a Bush warbler", "b Peach buds", "c Parting"]
 }
+
+fn Player.finished(seed: u32, season: Season? = none) -> Player {
+  var player = Player.new(seed, season: season)
+  player.play_to_the_end()
+  player
+}
+
+test "s writes a saved poem again if its file has gone" {
+  var player = Player.finished(41)
+  _ = player.press("ss")
+  expect io.list_names(".") == ["poem-41.txt"]
+  text = io.read_text("poem-41.txt")
+  io.remove("poem-41.txt")
+  expect player.press("s").contains("Saved as poem-41.txt")
+  expect io.list_names(".") == ["poem-41.txt"] and io.read_text("poem-41.txt") == text
+  _ = player.press("q")
+  expect player.session.has_quit()
+}
+
+test "a saved poem keeps its name, and whatever has that name is left alone" {
+  io.save("poem-41.txt", "older")
+  var player = Player.finished(41)
+  expect player.press("s").contains("Saved as poem-41-2.txt")
+  io.remove("poem-41.txt")
+  io.remove("poem-41-2.txt")
+  expect player.press("s").contains("Saved as poem-41-2.txt")
+  expect io.list_names(".") == ["poem-41-2.txt"]
+
+  io.save("poem-41-2.txt", "mine")
+  expect player.press("s").contains("Saved as poem-41-2.txt")
+  expect io.list_names(".") == ["poem-41-2.txt"] and io.read_text("poem-41-2.txt") == "mine"
+}
+
+test "a poem that can't be written again is no longer saved" {
+  var player = Player.finished(41)
+  _ = player.press("s")
+  io.remove("poem-41.txt")
+  Fs.free_bytes = 0
+  expect player.press("s").contains(`Not saved: "./poem-41.txt": the disk is full`)
+  expect not player.press("\x1b[B").contains("Saved as")
+  expect player.press(each("q", "n")).contains("This poem isn't saved.")
+}
