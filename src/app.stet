@@ -97,7 +97,8 @@ pub fn App.save(edit self) {
     (old @game).is_over() and poem == old @game.chain and seed == old @seed
   }
 
-  claim @saved_as == old @saved_as or (last poem_file.save returned name and @saved_as == name)
+  // An earlier save doesn't count, since its file may have gone.
+  claim @saved_as is none or (last poem_file.save returned name and @saved_as == name)
 
   if not @game.is_over() {
     @notice = "The poem can be saved once the last cup has passed."

@@ -1,5 +1,6 @@
 // A Session runs the view with no terminal.
 
+import file_details
 import io
 import system { FakeDisk }
 import ./cards { Card, Season, Theme }
@@ -827,4 +828,44 @@ test "a poem that can't be written again is no longer saved" {
   expect player.press("s").contains(`Not saved: "./poem-41.txt": the disk is full`)
   expect not player.press("\x1b[B").contains("Saved as")
   expect player.press(each("q", "n")).contains("This poem isn't saved.")
+}
+
+// What can become of one of a poem's names between two presses of s.
+type Meddling = left_alone | removed | other_text | folder | dangling_link
+
+fn meddle(name: Str, meddling: Meddling) {
+  if meddling is not :left_alone { io.remove("./{name}") }
+  match meddling {
+    :left_alone | :removed => {}
+    :other_text => io.save("./{name}", "mine")
+    :folder => io.make_folders("./{name}")
+    :dangling_link => file_details.make_symlink("nowhere", "./{name}")
+  }
+}
+
+test "whatever becomes of the folder, s says that a poem is saved just when its name is there" (
+  rounds: [(Meddling, Meddling, Bool); 6],
+) {
+  names = ["poem-1.txt", "poem-1-2.txt", "poem-1-3.txt"]
+  var player = Player.of(game.before_fireflies(3, is_cuckoo_left: false))
+  _ = player.press("a\rs")
+  text = io.read("poem-1.txt")
+  var saved_as: Text? = "poem-1.txt"
+  for (first, second, is_disk_full) in rounds {
+    Fs.free_bytes = 1 << 20
+    meddle(names[0], first)
+    meddle(names[1], second)
+    if is_disk_full { Fs.free_bytes = 0 }
+
+    taken = io.list_names(".")
+    name = saved_as else Text(names.filter(each => not taken.has(each))[0])
+    var expected = copy Fs.files
+    if not taken.has(name) and not is_disk_full { expected[name] = text }
+    saved_as = if taken.has(name) or not is_disk_full { name } else { none }
+
+    screen = player.press("s")
+    expect Fs.files == expected and io.exists("./{name}") == (saved_as is not none)
+    expect screen.contains(if saved_as is none { "Not saved: " } else { "Saved as {name}" })
+    expect player.state.has_unsaved_play() == (saved_as is none)
+  }
 }
