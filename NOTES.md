@@ -10,7 +10,7 @@
 4. The poet who has spent the least time always drafts next.
 5. Reaching farther upstream always costs more time, and nobody drafts or recites after their cup has gone by.
 6. Rivals play by my rules, can't see the deck, and consider what their pick leaves me.
-7. Saving a poem writes the chain that we made, and never replaces a file.
+7. Saving a poem writes the chain that we made, and never replaces or removes a file. When I press s and it says "Saved as", something has that name.
 8. At 80 by 24, no word of the verse that I'm arranging is cut off, and nor are its points and reason, or why it can't be recited.
 9. No rival drinks a cup while their hand makes a verse. I may.
 10. The game ends just when everyone has answered five cups, or no verse from the unrecited cards could follow the last one.
@@ -45,5 +45,6 @@
 - Komachi waits most, and Narihira least.
 - A rival is shown as "eyeing you" when it has given up a pick that it rates over a point better than the one it made, in order to leave you less. That includes reciting without taking a card.
 - If a poem's name is taken, it's saved as poem-42-2.txt, and so on. A game in progress isn't saved.
+- A save that fails says "Not saved" and why. The poem's earlier name is forgotten, so the next s takes the first free one.
 - Esc counts however soon another key follows it, so Alt and a key count as Esc and then that key. Ctrl-H is Backspace.
 - q and n have to be pressed twice to discard a poem that isn't saved. Ctrl-C doesn't ask. n deals the next number.

@@ -36,6 +36,8 @@ Each cup has a topic. Cups 1, 3 and 5 carry the three seasons after the host's, 
 | s | Save the finished poem in the working folder, as poem-42.txt for deal 42 |
 | n, q | Deal again after the end, or quit |
 
+If you press s for a poem that's been saved, and nothing has its name any more, it's written again under that name. The game goes by the name alone, and only when you press s. So if something else has taken the name, nothing is written, and the poem still counts as saved. And if you delete the file and don't press s, you can quit or deal again without being asked. If saving fails, the poem is as if never saved.
+
 ## What's proved
 The proofs cover the game's rules. They don't cover how your options and keys reach the game, or how it's put on the screen and into the saved poem's text. Those are only tested.
 
@@ -51,7 +53,7 @@ To answer a cup is to recite a verse or to drink. The host's verse opens the poe
 - **The end.** The game ends just when each poet has answered five cups, or no verse from the cards in the deck, the stream and the hands could follow the last one. If it ends early, nobody drinks the cups that are left. A game has at most 140 drafts and answers. Until it ends, the poet whose turn it is always has a move.
 - **The best verse.** The search that Tab and the rivals use finds a verse if the cards make one, and no other verse from them scores more. Tab's verse is the best in your whole hand, for the cup that you'll answer next.
 - **Rivals.** A rival always finishes its turn, by the same rules as you, and never crashes the game. It never drinks a cup while its hand makes a verse. Its choice doesn't depend on the order of the deck. It knows the topics of this cup and the next. While you have a cup left to answer, it also knows your hand, and the breaths and the topic of your next turn. That it uses these to weigh what its pick leaves you is only tested.
-- **Saving.** A poem is only saved after the game has ended, and it's that game's poem. It only counts as saved once the file has been written, and a game in progress never does.
+- **Saving.** A poem is only saved after the game has ended, and it's that game's poem. It only counts as saved once the file has been written, and a game in progress never does. Each time that you save it again, it stays saved only if it's written again under the same name, or that name is found to be taken.
 
 The compiler checks that the program's only way to touch a file is a call that creates a new one, and never replaces one.
 
@@ -62,6 +64,6 @@ The compiler checks that the program's only way to touch a file is a call that c
 - The screens. At every move of generated games, the garden, the poem and the rivals' hands are compared with the game, and have to fit 80 by 24. That includes the topics and their stars, a barred topic, the measure, and where each cup's verses begin. The longest reasons are shown whole. The verse that you're arranging is shown whole for every length of line, with its reason or its fault, and "eyeing you" is shown beside every card and answer. A finished game says who won, and why if it ended early, and invites no move.
 - The keys. Each key that makes a move is tried at every point of those games. None is lost if they come fast, and nothing moves while the garden is out of sight.
 - The wording of reasons and refusals, and the rivals' pauses.
-- The text and the name of the saved poem, even when the disk fails or several games save at once.
+- The text and the name of the saved poem, even when the disk fails, several games save at once, or the folder changes between two presses of s.
 
 The syllables were counted by hand, and the only colors that are tested are those of a card's themes, your name, whose turn it is and a cup that's near.

@@ -93,8 +93,11 @@ pub fn App.deal_again(edit self) {
 }
 
 pub fn App.save(edit self) {
-  claim before poem_file.save(poem, seed) {
-    (old @game).is_over() and poem == old @game.chain and seed == old @seed
+  claim before poem_file.save(poem, seed, saved_as) {
+    (old @game).is_over()
+      and poem == old @game.chain
+      and seed == old @seed
+      and saved_as == old @saved_as
   }
 
   // An earlier save doesn't count, since its file may have gone.
@@ -106,8 +109,8 @@ pub fn App.save(edit self) {
   }
 
   if @page is not :poem { @toggle(:poem) }
-  if @saved_as is not none { return }
-  @saved_as = poem_file.save(@game.chain, @seed) catch e {
+  @saved_as = poem_file.save(@game.chain, @seed, @saved_as) catch e {
+    @saved_as = none
     @notice = "Not saved: {e}"
     return
   }

@@ -18,22 +18,35 @@ fn text_of(poem: Chain, seed: u32) -> Text {
   text
 }
 
+fn path_of(name: Str) -> Path { "./{name}" }
+
+// Returns false, and writes nothing, if something already has the name.
+fn create(name: Str, text: Str) -> Bool {
+  claim if succeeds and result { io.save_new returned _ }
+  claim if succeeds and not result { io.save_new failed io.Error { reason: :exists, .. } }
+  claim before io.save_new(path, saved) { identical(path, path_of(name)) and saved == text.bytes }
+
+  io.save_new(path_of(name), text) catch io.Error { reason: :exists, .. } { return false }
+  true
+}
+
 // Returns the name of the file, which is the first free one of poem-7.txt, poem-7-2.txt and so on.
-pub fn save(poem: Chain, seed: u32) -> Text {
-  claim if succeeds { io.save_new returned _ }
-  claim before io.save_new(data: saved) {
-    last text_of(poem, seed) returned whole and saved == whole.bytes
-  }
+// A poem that's been saved keeps its name, and is only written again if nothing has that name.
+pub fn save(poem: Chain, seed: u32, saved_as: Text? = none) -> Text {
+  claim if succeeds and saved_as is none { create(name: result) returned true }
+  claim if succeeds and saved_as is some(name) { result == name and create(name) returned _ }
+  claim before create(text: saved) { last text_of(poem, seed) returned whole and saved == whole }
 
   text = text_of(poem, seed)
+  if saved_as is some(name) {
+    _ = create(name, text)
+    return name
+  }
+
   var number = 1
   loop {
     name = if number == 1 { "poem-{seed}.txt" } else { "poem-{seed}-{number}.txt" }
-    io.save_new("./{name}", text) catch io.Error { reason: :exists, .. } {
-      number += 1
-      continue
-    }
-
-    return name
+    if create(name, text) { return name }
+    number += 1
   }
 }
