@@ -1,11 +1,13 @@
 // These tests run the real main on a fake terminal. Time is simulated, so waiting takes no time.
+import io
 import sockets { FakeSignals }
-import system { FakeEnv, FakeLog, FakeStdin, FakeStdout }
+import system { FakeDisk, FakeEnv, FakeLog, FakeStdin, FakeStdout }
 import unix { FakeTerminal }
 import extra/tui { Key }
 import ./keys
 
 with Env = FakeEnv.new(),
+  Fs, Disk, FileInfo, FileControl = FakeDisk.new(),
   Log = FakeLog.new(),
   Signals = FakeSignals.new(),
   Stdin = FakeStdin { input: [], stays_open: true },
@@ -33,6 +35,19 @@ test "Ctrl-C isn't a success" {
   run_as_written()
   Stdin.after(1s, "\x03")
   expect main() == 130
+}
+
+// These keys leave the rules, and play any deal to its end.
+const whole_game = "\r" + "1a\t\rx ".repeat(140)
+
+test "Ctrl-C asks before it discards a finished poem, which can then be saved" {
+  run_as_written()
+  Env.arguments = ["--seed", "41"]
+  is_saved = each(false, true)
+  Stdin.after(1s, whole_game + "\x03")
+  Stdin.after(2s, if is_saved { "s\x03" } else { "\x03" })
+  expect main() == 130 and io.exists("poem-41.txt") == is_saved
+  expect Stdout.out.contains("This poem isn't saved. Press Ctrl-C again to quit.")
 }
 
 test "the terminal is put back after SIGTERM" {

@@ -869,3 +869,16 @@ test "whatever becomes of the folder, s says that a poem is saved just when its 
     expect player.state.has_unsaved_play() == (saved_as is none)
   }
 }
+
+const ctrl_c_warning = "This poem isn't saved. Press Ctrl-C again to quit."
+
+test "rivals wait while Ctrl-C asks, and q and Ctrl-C each confirm only their own warning" {
+  var player = Player.new(41, season: :summer)
+  expect player.press("1d\r\x03").contains(ctrl_c_warning)
+  screen = player.let_pass(1h)
+  expect screen.contains(ctrl_c_warning) and screen.contains("Komachi is composing")
+  expect player.press("q").contains("Press q again to quit")
+  expect player.press("\x03").contains(ctrl_c_warning) and not player.session.has_quit()
+  _ = player.press("\x03")
+  expect player.session.has_quit()
+}
