@@ -882,3 +882,31 @@ test "rivals wait while Ctrl-C asks, and q and Ctrl-C each confirm only their ow
   _ = player.press("\x03")
   expect player.session.has_quit()
 }
+
+// Every byte that a key sends by itself, and then Up, F1, Delete, the keypad's Enter, Alt-q,
+// Ctrl-Alt-C, Ctrl-C and Ctrl-Shift-C as kitty sends them, and a paste.
+fn every_keystroke() -> List<Text> {
+  longer: List<Text> = [
+    "\x1b[A", "\x1bOP", "\x1b[3~", "\x1bOM", "\x1bq", "\x1b\x03", "\x1b[99;5u", "\x1b[99;6u",
+    "\x1b[200~qqnn\x03\x03\x1b[201~",
+  ]
+  List.filled_by(128, byte => "{Char(u8(byte))}") + longer
+}
+
+test "once a move has been made, no single key discards an unsaved poem" {
+  all = positions(41).filter(position => position.game.moves > 0)
+  var state = all[each(0, all.size - 1)]
+  page = each(app.Page.all)
+  if state.page != page { state.toggle(page) }
+  size = each((80, 24), (60, 10))
+  for typed in every_keystroke() {
+    var player = Player { state, session: ui.Session.new(size) }
+    screen = player.press(typed)
+    expect not player.session.has_quit() and player.state.game.moves >= state.game.moves
+
+    // Nor does the same key again, unless the first one asked.
+    if screen.contains("This poem isn't saved.") { continue }
+    _ = player.press(typed)
+    expect not player.session.has_quit() and player.state.game.moves >= state.game.moves
+  }
+}
