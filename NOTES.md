@@ -19,6 +19,7 @@
 13. With a season given, every deal opens with that season's verse, and cups 1, 3 and 5 follow on from it.
 14. The same number and season always give the same deal.
 15. Without a season, each number gives exactly the deal that it always has.
+16. No single key discards an unsaved poem once a move has been made.
 
 ## Other rules
 - The deck has 85 cards: one for each pair of 14 themes, except for pairs of seasons.
@@ -47,4 +48,6 @@
 - If a poem's name is taken, it's saved as poem-42-2.txt, and so on. A game in progress isn't saved.
 - A save that fails says "Not saved" and why. The poem's earlier name is forgotten, so the next s takes the first free one.
 - Esc counts however soon another key follows it, so Alt and a key count as Esc and then that key. Ctrl-H is Backspace.
-- q and n have to be pressed twice to discard a poem that isn't saved. Ctrl-C doesn't ask. n deals the next number.
+- q, n and Ctrl-C each confirm only their own warning, and rivals wait while it's shown. Another key withdraws it, but pasted text doesn't, and nor does a combination that the game doesn't use, such as Ctrl-L.
+- Quitting by Ctrl-C exits with 130. A signal or a closed terminal ends the game without asking.
+- n deals the next number.

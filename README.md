@@ -34,7 +34,8 @@ Each cup has a topic. Cups 1, 3 and 5 carry the three seasons after the host's, 
 | x | Drink the cup |
 | p, r, ? | Show the poem with the reason for each link, the rivals' hands, or the rules |
 | s | Save the finished poem in the working folder, as poem-42.txt for deal 42 |
-| n, q | Deal again after the end, or quit |
+| n | Deal again after the end |
+| q, Ctrl-C | Quit. Like n, they ask first once a move has been made, unless the poem is saved |
 
 If you press s for a poem that's been saved, and nothing has its name any more, it's written again under that name. The game goes by the name alone, and only when you press s. So if something else has taken the name, nothing is written, and the poem still counts as saved. And if you delete the file and don't press s, you can quit or deal again without being asked. If saving fails, the poem is as if never saved.
 
@@ -62,7 +63,7 @@ The compiler checks that the program's only way to touch a file is a call that c
 - The shuffle, and that any two of the ten other themes can be the topics of cups 2 and 4.
 - That the same number and season give the same deal, in which the two openings have traded places and no other card has moved. Without a season, 3,000 deals are checked against what they have always been.
 - The screens. At every move of generated games, the garden, the poem and the rivals' hands are compared with the game, and have to fit 80 by 24. That includes the topics and their stars, a barred topic, the measure, and where each cup's verses begin. The longest reasons are shown whole. The verse that you're arranging is shown whole for every length of line, with its reason or its fault, and "eyeing you" is shown beside every card and answer. A finished game says who won, and why if it ended early, and invites no move.
-- The keys. Each key that makes a move is tried at every point of those games. None is lost if they come fast, and nothing moves while the garden is out of sight.
+- The keys. Each key that makes a move is tried at every point of those games. None is lost if they come fast, and nothing moves while the garden is out of sight. Once a move has been made, no single key discards an unsaved poem, on any page or in a window that's too small.
 - The wording of reasons and refusals, and the rivals' pauses.
 - The text and the name of the saved poem, even when the disk fails, several games save at once, or the folder changes between two presses of s.
 

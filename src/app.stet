@@ -18,6 +18,13 @@ pub type Page = garden | poem | rivals | rules | points
 pub data Deed { took: Card? = none, outcome: Outcome = :waited, is_aimed_at_you: Bool = false }
 pub type Outcome = waited | recited(points: Int) | drank
 
+// The keys that can discard a poem, and what each asks for first if it isn't saved.
+pub table Discard | request: Str {
+  quit            | "Press q again to quit anyway."
+  deal            | "Press n again to deal anyway."
+  interrupt       | "Press Ctrl-C again to quit."
+}
+
 pub type App {
   pub readonly seed: u32,
   // The season that the player wants every deal to open in.
@@ -39,7 +46,7 @@ pub type App {
   // Why the latest key was refused.
   pub notice: Text = "",
   // The key that will discard this game if it's pressed again straight away.
-  pub warned_of: Char? = none,
+  pub warned_of: Discard? = none,
 }
   // A rival plays a whole turn at once, so only the player is ever partway through one.
   claim @game.drafter is none or @game.drafter == :you

@@ -1,11 +1,24 @@
 // What each key does.
 import extra/term_ui as ui
 import extra/tui { Key }
-import ./app { App, verses_per_page }
+import ./app { App, Discard, verses_per_page }
 
 pub const hand_keys = "abcde"
 
-pub fn key_of(event: tui.Event) -> Key? {
+// Returns false to leave the event to term_ui. That's how Ctrl-C ends the game, as interrupted.
+pub fn handle(edit state: App, event: tui.Event, is_page_shown: Bool) -> Bool {
+  if event is :key(:char('c'), :ctrl) {
+    if not state.has_unsaved_play() or state.warned_of == :interrupt { return false }
+    warn(edit state, :interrupt)
+  } else {
+    key = key_of(event) else return false
+    press(edit state, key, is_page_shown)
+  }
+
+  true
+}
+
+fn key_of(event: tui.Event) -> Key? {
   match event {
     :key(key, :plain) => key
     :key(:char('h'), :ctrl) => :backspace  // as some terminals send it
@@ -18,11 +31,11 @@ pub fn press(edit state: App, key: Key, is_page_shown: Bool = true) {
   state.notice.clear()
   warned_of = state.warned_of.take()
   match key {
-    :char('q') if state.has_unsaved_play() and warned_of != 'q' => warn(edit state, 'q', "quit")
+    :char('q') if state.has_unsaved_play() and warned_of != :quit => warn(edit state, :quit)
     :char('q') => ui.quit()
     _ if not is_page_shown => {}
     :char('n') if not state.game.is_over() => {}
-    :char('n') if state.has_unsaved_play() and warned_of != 'n' => warn(edit state, 'n', "deal")
+    :char('n') if state.has_unsaved_play() and warned_of != :deal => warn(edit state, :deal)
     :char('n') => state.deal_again()
     :char('p') => state.toggle(:poem)
     :char('r') => state.toggle(:rivals)
@@ -40,9 +53,9 @@ pub fn press(edit state: App, key: Key, is_page_shown: Bool = true) {
   }
 }
 
-fn warn(edit state: App, key: Char, action: Str) {
+fn warn(edit state: App, key: Discard) {
   state.warned_of = key
-  state.notice = "This poem isn't saved. Press {key} again to {action} anyway."
+  state.notice = "This poem isn't saved. {key.request}"
 }
 
 fn press_in_garden(edit state: App, key: Key) {

@@ -57,6 +57,18 @@ test "the terminal is put back after SIGTERM" {
   expect Terminal.mode is :normal and Signals.exit_signal == :term
 }
 
+test "a signal or a closed terminal ends an unsaved game without asking" {
+  run_as_written()
+  Stdin.after(1s, "\r1")
+  if each(false, true) {
+    Signals.after(2s, each(:int, :term, :hup))
+  } else {
+    Stdin.stays_open = false
+  }
+
+  expect main() == 130 and Stdout.out.contains("took ") and not Stdout.out.contains("isn't saved")
+}
+
 test "it says so if there's no terminal" {
   Terminal.attached = false
   expect main() == 1 and Log.lines.any(line => line.contains("can't use the terminal"))
@@ -112,7 +124,7 @@ fn after_typing(typed: Str) -> App {
   var state = App.new(1)
   state.toggle(:garden)
   Stdin.after(1s, typed)
-  Stdin.after(1500ms, "\x03")  // This comes before a rival's pause is over.
+  Stdin.after(1500ms, "\x03\x03")  // This comes before a rival's pause is over.
   expect run_on_screen(edit state) == :interrupted
   state
 }

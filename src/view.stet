@@ -21,12 +21,7 @@ const cup_step = 150ms
 pub fn show(edit state: App) {
   ui.with_size((columns, rows) => {
     has_room = columns >= paint.width and rows >= paint.height
-    ui.intercept_keys(event => {
-      key = keys.key_of(event) else return false
-      keys.press(edit state, key, is_page_shown: has_room)
-      true
-    })
-
+    ui.intercept_keys(event => keys.handle(edit state, event, is_page_shown: has_room))
     if has_room { show_page(edit state) } else { ask_for_room(state) }
   })
 }

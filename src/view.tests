@@ -910,3 +910,51 @@ test "once a move has been made, no single key discards an unsaved poem" {
     expect not player.session.has_quit() and player.state.game.moves >= state.game.moves
   }
 }
+
+test "Ctrl-C asks just when q would, on any page and in a window that's too small" {
+  var player = Player.new(41)
+  stage = each("dealt", "begun", "finished", "saved")
+  if stage == "begun" {
+    _ = player.press("1")
+  } else if stage != "dealt" {
+    player.play_to_the_end()
+  }
+
+  if stage == "saved" { _ = player.press("s") }
+  is_at_risk = stage == "begun" or stage == "finished"
+  for page in app.Page.all {
+    if player.state.page != page { player.state.toggle(page) }
+    for size in [(80, 24), (60, 10)] {
+      for (key, warning) in [("q", "Press q again to quit anyway."), ("\x03", ctrl_c_warning)] {
+        var other = Player { state: player.state, session: ui.Session.new(size) }
+        expect other.press(key).contains(warning) == is_at_risk
+        expect other.session.has_quit() != is_at_risk
+      }
+    }
+  }
+}
+
+test "q, n and Ctrl-C each confirm only their own warning" {
+  var player = Player.of(game.before_fireflies(3, is_cuckoo_left: false))
+  (first, second) = (each("q", "n", "\x03"), each("q", "n", "\x03"))
+  screen = player.press("a\r{first}{second}")
+  expect (player.session.has_quit() or player.state.game.moves == 0) == (first == second)
+  expect first == second or screen.contains("Press {second.replace("\x03", "Ctrl-C")} again")
+}
+
+// Whether `key` quits if it's pressed twice, with something else typed in between.
+fn quits_around(state: App, key: Str, between: Str) -> Bool {
+  var player = Player { state, session: ui.Session.new((80, 24)) }
+  for typed in [key, between, key] { _ = player.press(typed) }
+  player.session.has_quit()
+}
+
+test "the same keys withdraw Ctrl-C's warning as q's" {
+  var player = Player.new(41)
+  _ = player.press("1")
+  for typed in every_keystroke() {
+    // These end in one of the two keys themselves.
+    if ["q", "\x03", "\x1bq", "\x1b\x03", "\x1b[99;5u"].has(typed) { continue }
+    expect quits_around(player.state, "\x03", typed) == quits_around(player.state, "q", typed)
+  }
+}

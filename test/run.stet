@@ -73,7 +73,8 @@ fn lose_the_working_folder(program: exec.Command) {
   io.remove_tree("poems")
   player.press("s", until: "Not saved: \"./{name}\": no such file or folder")
   player.press("q", until: "Press q again")
-  player.quit("q", exit_code: 0)
+  player.press("\x03", until: "Press Ctrl-C again")
+  player.quit("\x03", exit_code: 130)
 }
 
 fn main() {
