@@ -958,3 +958,9 @@ test "the same keys withdraw Ctrl-C's warning as q's" {
     expect quits_around(player.state, "\x03", typed) == quits_around(player.state, "q", typed)
   }
 }
+
+test "a line feed is Enter, as tmux sends it for the keypad's" {
+  var player = Player { state: App.new(41, :summer), session: ui.Session.new((80, 24)) }
+  expect player.press("\n1d\n").contains("took Maple river, recited +11")
+  expect player.press("p\n").contains("Komachi is composing")
+}
