@@ -139,9 +139,10 @@ test "Backspace works on a terminal that sends it as Ctrl-H" {
   expect after_typing("ab\x08").verse == [:inn_rooster]
 }
 
-const named_keys: [(Str, Key); 7] = [
+const named_keys: [(Str, Key); 8] = [
   ("\x1b", :escape),
   ("\r", :enter),
+  ("\n", :enter),
   ("\t", :tab),
   ("\x7f", :backspace),
   ("\x08", :backspace),
