@@ -2,6 +2,7 @@
 
 ## Open questions
 - With `--season`, what should lie where the deal had the new opening's cards? The ticket keeps the stream, the hands and the deck as the number gives them. But the host's three cards come from the same 85, so they'd be in two places, against rule 2. For now the two openings trade places, and no other card moves. In deal 41 with summer, Wild geese floats in second, in place of Rice planting. In about half of the deals that change season, this shows in the first stream or a hand.
+- Should a carriage return with a line feed straight after it be one Enter, or two? For now it's two, since each is one Enter, and the pair can't be told from the main Enter and the keypad's typed fast. So on a terminal that's set to send both, the Enter that leaves a page also recites any verse that's arranged.
 
 ## Rules that must always hold
 1. Every verse in the poem shares a theme with the verse before it, and none with the verse before that.
@@ -47,7 +48,7 @@
 - A rival is shown as "eyeing you" when it has given up a pick that it rates over a point better than the one it made, in order to leave you less. That includes reciting without taking a card.
 - If a poem's name is taken, it's saved as poem-42-2.txt, and so on. A game in progress isn't saved.
 - A save that fails says "Not saved" and why. The poem's earlier name is forgotten, so the next s takes the first free one.
-- Esc counts however soon another key follows it, so Alt and a key count as Esc and then that key. Ctrl-H is Backspace.
+- Esc counts however soon another key follows it, so Alt and a key count as Esc and then that key. Ctrl-H is Backspace, and a line feed, or Ctrl-J, is Enter. Text that the terminal marks as pasted is ignored.
 - q, n and Ctrl-C each confirm only their own warning, and rivals wait while it's shown. Another key withdraws it, but pasted text doesn't, and nor does a combination that the game doesn't use, such as Ctrl-L.
 - Quitting by Ctrl-C exits with 130. A signal or a closed terminal ends the game without asking.
 - n deals the next number.

@@ -63,7 +63,7 @@ The compiler checks that the program's only way to touch a file is a call that c
 - The shuffle, and that any two of the ten other themes can be the topics of cups 2 and 4.
 - That the same number and season give the same deal, in which the two openings have traded places and no other card has moved. Without a season, 3,000 deals are checked against what they have always been.
 - The screens. At every move of generated games, the garden, the poem and the rivals' hands are compared with the game, and have to fit 80 by 24. That includes the topics and their stars, a barred topic, the measure, and where each cup's verses begin. The longest reasons are shown whole. The verse that you're arranging is shown whole for every length of line, with its reason or its fault, and "eyeing you" is shown beside every card and answer. A finished game says who won, and why if it ended early, and invites no move.
-- The keys. Each key that makes a move is tried at every point of those games. None is lost if they come fast, and nothing moves while the garden is out of sight. Once a move has been made, no single key discards an unsaved poem, on any page or in a window that's too small.
+- The keys. Each key that makes a move is tried at every point of those games. None is lost if they come fast, Enter does the same if it's sent as a line feed, and nothing moves while the garden is out of sight. Once a move has been made, no single key discards an unsaved poem, on any page or in a window that's too small.
 - The wording of reasons and refusals, and the rivals' pauses.
 - The text and the name of the saved poem, even when the disk fails, several games save at once, or the folder changes between two presses of s.
 

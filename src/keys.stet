@@ -22,6 +22,7 @@ fn key_of(event: tui.Event) -> Key? {
   match event {
     :key(key, :plain) => key
     :key(:char('h'), :ctrl) => :backspace  // as some terminals send it
+    :key(:char('j'), :ctrl) => :enter      // a line feed, as tmux sends for the keypad's Enter
     else => none
   }
 }
