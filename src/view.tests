@@ -997,3 +997,19 @@ test "a key does the same however it's sent, and nothing if it's pasted" (
     expect state_after(state, "\x1b[200~1a\t{spellings.join([]).join("")}\x1b[201~") == state
   }
 }
+
+test "deal 41 in spring is named so on every page and in its poem, and deal 42 needs no season" {
+  var player = Player { state: App.new(41, :spring), session: ui.Session.new((80, 24)) }
+  for typed in ["", " ", "\r", "p", "r"] {
+    expect player.press(typed).contains("Cup 1 of 5 · deal 41 in spring\n")
+  }
+
+  _ = player.press("\r")
+  player.play_to_the_end()
+  expect player.press("s").contains("Saved as poem-41.txt")
+  expect io.read_text("poem-41.txt").lines()[1]
+    == "Linked verse from the garden stream, deal 41 in spring"
+  expect player.press("n").contains("Cup 1 of 5 · deal 42\n")
+  player.play_to_the_end()
+  expect player.press("nn").contains("Cup 1 of 5 · deal 43 in spring\n")
+}
