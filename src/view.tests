@@ -1013,3 +1013,31 @@ test "deal 41 in spring is named so on every page and in its poem, and deal 42 n
   player.play_to_the_end()
   expect player.press("nn").contains("Cup 1 of 5 · deal 43 in spring\n")
 }
+
+// Returns what follows "deal", to the end of its line.
+fn deal_named_in(text: Str) -> Text {
+  (_, some(rest)) = text.cut_text(" deal ") else panic("no deal is named")
+  rest.lines()[0]
+}
+
+// Deals the game that a friend would get from a name such as "41" or "41 in summer".
+fn dealt_from(name: Str) -> game.Game {
+  (number, season) = name.cut_text(" in ")
+  seed = u32(number.to_int() else panic("the name has no number"))
+  game.Game.new(seed, season.map(word => Season.from_name(word) else panic("that's no season")))
+}
+
+test "the name on each page and in the saved poem gives that deal, with a season only if needed" (
+  seed: u32,
+  season: Season?,
+) {
+  var player = Player.new(seed, season: season)
+  dealt = copy player.state.game
+  name = deal_named_in(player.screen())
+  expect dealt_from(name) == dealt
+  expect (name == "{seed}") == (dealt_from("{seed}") == dealt)
+  for typed in ["p", "r", "?", " ", "\r"] { expect deal_named_in(player.press(typed)) == name }
+  player.play_to_the_end()
+  _ = player.press("s")
+  expect deal_named_in(io.read_text("./poem-{seed}.txt")) == name
+}
