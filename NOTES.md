@@ -1,7 +1,6 @@
 # Notes
 
 ## Open questions
-- With `--season`, what should lie where the deal had the new opening's cards? The ticket keeps the stream, the hands and the deck as the number gives them. But the host's three cards come from the same 85, so they'd be in two places, against rule 2. For now the two openings trade places, and no other card moves. In deal 41 with summer, Wild geese floats in second, in place of Rice planting. In about half of the deals that change season, this shows in the first stream or a hand.
 - Should a carriage return with a line feed straight after it be one Enter, or two? For now it's two, since each is one Enter, and the pair can't be told from the main Enter and the keypad's typed fast. So on a terminal that's set to send both, the Enter that leaves a page also recites any verse that's arranged.
 
 ## Rules that must always hold
@@ -21,11 +20,13 @@
 14. The same number and season always give the same deal.
 15. Without a season, each number gives exactly the deal that it always has.
 16. No single key discards an unsaved poem once a move has been made.
+17. The number and season in a saved poem's heading give that poem's deal.
 
 ## Other rules
 - The deck has 85 cards: one for each pair of 14 themes, except for pairs of seasons.
 - The host opens with one of four verses, which scores for nobody. Each poet starts with three cards, and you go first.
 - If `--season` changes a deal's opening, the first card of the deal's own opening lies where the new one's first card would have, and likewise the second and the third.
+- The garden leaves the season out of a deal's name just while there'd be no space between it and the reason on its row. A saved poem's file name never has the season.
 - The topics of cups 2 and 4 depend only on the deal's number, and don't change the cards that it gives.
 - For the measure, the host's verse has three cards, and a drunk cup or a new cup changes nothing.
 - Once you've answered a cup, a verse that you arrange can only answer the next one, so its reason and Tab go by the next cup's topic. After your fifth answer they count no topic. Cards are still marked by the present cup's.

@@ -7,7 +7,7 @@ A card drafting game of linked verse, for a terminal of at least 80 by 24. You s
     tmp/main --seed 42        # the same deal each time
     tmp/main --season winter  # the host opens in winter
 
-`--season` takes spring, summer, autumn or winter, in any capitals, with or without `--seed`, and it holds when n deals again. The deal's number still gives the cards, and the topics of cups 2 and 4. But the host needs three cards for that season's verse, so wherever the number puts those, you'll find the three from the verse that it replaced.
+`--season` takes spring, summer, autumn or winter, in any capitals, with or without `--seed`, and it holds when n deals again. The deal's number still gives the cards, and the topics of cups 2 and 4. But the host needs three cards for that season's verse, so wherever the number puts those, you'll find the three from the verse that it replaced. If your season has changed the opening, the screen and the saved poem name it, as in "deal 41 in summer".
 
 ## How to play
 Five cups float down, one after another, and each is six breaths away. Whoever has spent the fewest breaths goes next. On your turn, take a card from the stream, and then recite or wait. The nearest card costs one breath and the farthest five. You can also recite without taking a card. If the cup arrives and you have no verse, you drink it and score nothing.
@@ -47,7 +47,7 @@ To answer a cup is to recite a verse or to drink. The host's verse opens the poe
 - **Verses.** Every verse after the host's shares a theme with the verse before it, and none with the verse before that. It has one to three cards, one season at most and a fresh theme. On their turn, a poet can recite any such verse from their hand, and no other, whatever the topic or the measure.
 - **Cards.** Each card is always in exactly one place: the deck, the stream, a hand or the poem. So none is recited twice. The stream always has five, which float down in order from the deck, and a card that's let go goes under the deck. Answering a cup moves only the cards that are recited.
 - **Topics.** Cups 1, 3 and 5 carry the three seasons after the host's, in order, and cups 2 and 4 two different themes that aren't seasons. No move changes them.
-- **The season.** If you choose a season, every deal opens with that season's verse, even when you deal again, and cups 1, 3 and 5 follow on from it. A deal's number gives the same topics for cups 2 and 4 in any season. It's only tested that you get the deal whose number is shown, and that a season moves no cards but the six of the two openings.
+- **The season.** If you choose a season, every deal opens with that season's verse, even when you deal again, and cups 1, 3 and 5 follow on from it. A deal's number gives the same topics for cups 2 and 4 in any season. The number and season that a deal is named by give that deal, and it's named by a season just when the number alone would give another. It's only tested that a season moves no cards but the six of the two openings.
 - **Points.** A recited verse's points follow the table above, and its reason has exactly the linking, flowing and fresh themes, and the topic if the verse has it. A verse is scored by the topic of the cup that it answered, and no later move changes its points. A verse that you're arranging is scored for the cup that you'll answer next. A poet's score is the sum of their verses' points, and the winners are those with the most.
 - **Turns.** Of the poets who haven't answered the cup, the one who has spent the least time drafts next. A tie goes to whoever drafted or answered longest ago. That poet can take any card within reach that they have room for. Nobody moves out of turn, or for a cup that they've answered, and a move that's refused leaves the game as it was.
 - **Time.** A card costs one breath more for each place upstream, and nobody spends more than six on a cup. A poet who spends the last one has to recite or drink in that turn, and can't drink any sooner. Once all four have answered, the next cup floats, unless the game has ended, and everyone has six breaths again.
@@ -61,6 +61,7 @@ The compiler checks that the program's only way to touch a file is a call that c
 ## What's only tested
 - The rivals' judgment: that they work out what each pick leaves you, take what would help you, don't let a verse's card go and then drink, keep cards for the next topic, and play to their tempers. Over 200 deals, at least seven in ten of their verses have to be in measure, and they may drink one cup in six at most.
 - The shuffle, and that any two of the ten other themes can be the topics of cups 2 and 4.
+- That the name on each page and in the saved poem gives the deal that you played, and that the garden only shortens it to keep a reason whole.
 - That the same number and season give the same deal, in which the two openings have traded places and no other card has moved. Without a season, 3,000 deals are checked against what they have always been.
 - The screens. At every move of generated games, the garden, the poem and the rivals' hands are compared with the game, and have to fit 80 by 24. That includes the topics and their stars, a barred topic, the measure, and where each cup's verses begin. The longest reasons are shown whole. The verse that you're arranging is shown whole for every length of line, with its reason or its fault, and "eyeing you" is shown beside every card and answer. A finished game says who won, and why if it ended early, and invites no move.
 - The keys. Each key that makes a move is tried at every point of those games. None is lost if they come fast, Enter does the same if it's sent as a line feed, and nothing moves while the garden is out of sight. Once a move has been made, no single key discards an unsaved poem, on any page or in a window that's too small.

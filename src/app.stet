@@ -2,6 +2,7 @@
 import ./arrange { is_drawn_from }
 import ./cards { Card, Season }
 import ./chain { Seat }
+import ./deal { Deal }
 import ./game { Game, Refusal, breaths_per_cup, hand_limit }
 import ./link { Fault, is_allowed, max_images }
 import ./poem_file
@@ -26,7 +27,7 @@ pub table Discard | request: Str {
 }
 
 pub type App {
-  pub readonly seed: u32,
+  pub readonly deal: Deal,
   // The season that the player wants every deal to open in.
   pub readonly season: Season? = none,
   pub readonly game: Game,
@@ -59,11 +60,17 @@ pub type App {
 
   claim every method { @season == old @season }
 
+  // The deal's name only changes along with the game that it gives.
+  claim every method {
+    @deal == old @deal or @game == Game.new(@deal.seed, @deal.season)
+  }
+
 pub fn App.new(seed: u32, season: Season? = none) -> App {
   claim result.season == season
+  claim result.game == Game.new(result.deal.seed, result.deal.season)
   claim if season is some(chosen) { result.game.opens_in(chosen) }
 
-  App { seed, season, game: Game.new(seed, season) }
+  App { deal: Deal.new(seed, season), season, game: Game.new(seed, season) }
 }
 
 // Turns to a page, or back to the garden if that page is already open. A finished poem opens at its
@@ -96,14 +103,14 @@ pub fn App.has_unsaved_play(self) -> Bool { @game.moves > 0 and @saved_as is non
 pub fn App.deal_again(edit self) {
   claim if @season is some(chosen) { @game.opens_in(chosen) }
 
-  self = App { ..App.new(@seed +% 1, @season), page: :garden }
+  self = App { ..App.new(@deal.seed +% 1, @season), page: :garden }
 }
 
 pub fn App.save(edit self) {
-  claim before poem_file.save(poem, seed, saved_as) {
+  claim before poem_file.save(poem, deal, saved_as) {
     (old @game).is_over()
       and poem == old @game.chain
-      and seed == old @seed
+      and deal == old @deal
       and saved_as == old @saved_as
   }
 
@@ -116,7 +123,7 @@ pub fn App.save(edit self) {
   }
 
   if @page is not :poem { @toggle(:poem) }
-  @saved_as = poem_file.save(@game.chain, @seed, @saved_as) catch e {
+  @saved_as = poem_file.save(@game.chain, @deal, @saved_as) catch e {
     @saved_as = none
     @notice = "Not saved: {e}"
     return

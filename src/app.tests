@@ -1,6 +1,8 @@
 import ./samples { positions, your_topic }
 
-pub fn playing(current: Game) -> App { App { seed: 1, game: current, page: :garden } }
+pub fn playing(current: Game, deal: Deal = Deal.new(1)) -> App {
+  App { deal, game: current, page: :garden }
+}
 
 // Returns the state with this verse arranged, wherever its cards really are.
 pub fn arranging(state: App, verse: [Card]) -> App { App { ..state, verse: copy verse } }

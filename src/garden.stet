@@ -32,7 +32,7 @@ pub fn draw(edit frame: Frame, state: App, drift: Int) {
   // A tall terminal gets a blank row between the parts.
   gap = Int(frame.rows >= paint.height + 5)
   draw_chain(edit frame, gap, state.game.chain, state.game.is_over())
-  paint.put_right(edit frame, 6 + gap, cup_and_deal(state), paint.faint)
+  draw_cup_and_deal(edit frame, 6 + gap, state)
   draw_stream(edit frame, 7 + 2 * gap, state, drift)
   for seat in Seat.all {
     draw_poet(edit frame, 11 + 3 * gap + Int(seat), state, seat, drift)
@@ -89,7 +89,23 @@ fn draw_water(edit frame: Frame, column: Int, row: Int, cells: Int, drift: Int) 
   }
 }
 
-pub fn cup_and_deal(state: App) -> Text { "Cup {state.game.cup} of {cups} · deal {state.seed}" }
+pub fn cup_and_deal(state: App, is_short: Bool = false) -> Text {
+  "Cup {state.game.cup} of {cups} · {state.deal.title(is_short)}"
+}
+
+// The last verse's reason may run on to this row. The season is left out while the two would touch.
+fn draw_cup_and_deal(edit frame: Frame, row: Int, state: App) {
+  last = state.game.chain.verses.size - 1
+  reason: List<Text> = if last == 0 {
+    []
+  } else {
+    paint.reason_rows(state.game.chain.reason_at(last))
+  }
+
+  would_touch = reason.get(1) is some(rest)
+    and rest.size + tui.display_width(cup_and_deal(state)) >= paint.width
+  paint.put_right(edit frame, row, cup_and_deal(state, is_short: would_touch), paint.faint)
+}
 
 fn draw_topics(edit frame: Frame, row: Int, current: Game) {
   frame.put(topics_column, row, "  Topics:", paint.faint)

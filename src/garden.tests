@@ -1,5 +1,6 @@
 import ./chain { first_cup }
-import ./cards { Card }
+import ./cards { Card, Season }
+import ./deal { Deal }
 import ./samples {
   cells, expect_marks, notes_on_cards, on_cards, positions, reason_on, rows_of, your_topic,
 }
@@ -120,7 +121,7 @@ fn expect_prompt(row: Str, state: App) {
 
 fn expect_topics(rows: [Text], state: App) {
   (current, verses) = (state.game, state.game.chain.verses)
-  expect rows[6].ends_with(" Cup {current.cup} of 5 · deal {state.seed}")
+  expect rows[6].ends_with(" Cup {current.cup} of 5 · deal {state.deal.seed}")
   expect rows[7].starts_with("near ") and rows[7].ends_with(" upstream") and rows[7].count("★") == 1
   for at, topic in current.topics {
     mark = if at + 1 == current.cup { "★" } else { "" }
@@ -180,6 +181,38 @@ test "every line of every card fits in its half of the screen" {
 
 test "the longest deal stays clear of a reason's second row" {
   expect paint.second_row_width < 80 - cup_and_deal(App.new(u32.max_value())).char_count()
+}
+
+// Returns how many spaces would lie between the reason and the deal's whole name.
+fn expect_name_beside_reason(state: App, season: Season) -> Int {
+  poem = state.game.chain
+  rows = rows_of((edit frame) => draw(edit frame, state, 0))
+  (beside, some(name)) =
+    rows[6].cut_text(" Cup {state.game.cup} of 5 · ") else panic("no deal is named")
+  if poem.verses.size > 1 {
+    expect "{rows[5]} {beside}".trim() == "{poem.reason_at(poem.verses.size - 1)}"
+  }
+
+  whole = "deal {state.deal.seed} in {season}"
+  spaces = 80 - "{beside.trim()}Cup 1 of 5 · {whole}".char_count()
+  expect name == if spaces > 0 { whole } else { "deal {state.deal.seed}" }
+  spaces
+}
+
+test "every reason is whole beside the longest name of a deal" {
+  for state in positions(u32.max_value(), :spring) { _ = expect_name_beside_reason(state, :spring) }
+}
+
+test "a deal's season is left out just while it would touch the reason" {
+  // This reason's second row is "+ 2 fresh (Summer Memory) + 5 topic (Summer)".
+  var poem = Chain.new([:hazy_moon, :petal_raft, :heron])
+  poem.add(:you, [:empty_nest, :lost_bridge, :fireflies], chain.Cup { number: 1, topic: :summer })
+  current = game.position(poem, [], :summer)
+  seeds: [u32; 3] = [1_000_000, 10_000_000, 100_000_000]
+  spaces = seeds.map(
+    seed => expect_name_beside_reason(app.playing(current, Deal.new(seed, :spring)), :spring)
+  )
+  expect spaces == [1, 0, -1]
 }
 
 test "the longest list of themes to leave behind stays clear of those to link to" {

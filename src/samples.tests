@@ -2,14 +2,14 @@
 import random
 import extra/tui { Frame }
 import ./app { App }
-import ./cards { Card, Theme }
+import ./cards { Card, Season, Theme }
 import ./game { Game }
 import ./paint
 import ./score { Reason }
 
 // Returns the state after each step of a game in which the player chooses at random.
-pub fn positions(seed: u32) -> List<App> {
-  var state = App.new(seed), rng = random.new(seed)
+pub fn positions(seed: u32, season: Season? = none) -> List<App> {
+  var state = App.new(seed, season), rng = random.new(seed)
   state.toggle(:garden)
   var found: List<App> = [state]
   while not state.game.is_over() {

@@ -740,7 +740,7 @@ test "a poem is scored and saved in the season that was chosen" {
   _ = player.press("s")
   expect io.read_text("poem-41.txt").starts_with("""
     Before the Cup Arrives
-    Linked verse from the garden stream, deal 41
+    Linked verse from the garden stream, deal 41 in summer
 
     the night's first firefly
     rice planters wade through the sky
