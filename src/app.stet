@@ -101,6 +101,7 @@ pub fn App.has_unsaved_play(self) -> Bool { @game.moves > 0 and @saved_as is non
 
 // The deals go round, so the largest is followed by 0.
 pub fn App.deal_again(edit self) {
+  claim @game == Game.new(@deal.seed, @deal.season)
   claim if @season is some(chosen) { @game.opens_in(chosen) }
 
   self = App { ..App.new(@deal.seed +% 1, @season), page: :garden }
