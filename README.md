@@ -37,6 +37,8 @@ Each cup has a topic. Cups 1, 3 and 5 carry the three seasons after the host's, 
 | n | Deal again after the end |
 | q, Ctrl-C | Quit. Like n, they ask first once a move has been made, unless the poem is saved |
 
+A line feed, or Ctrl-J, is Enter too, so a carriage return and then a line feed are two Enters. On a terminal that's set to send both, the Enter that leaves a page also recites any verse that you've arranged.
+
 If you press s for a poem that's been saved, and nothing has its name any more, it's written again under that name. The game goes by the name alone, and only when you press s. So if something else has taken the name, nothing is written, and the poem still counts as saved. And if you delete the file and don't press s, you can quit or deal again without being asked. If saving fails, the poem is as if never saved.
 
 ## What's proved
