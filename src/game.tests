@@ -318,3 +318,16 @@ pub fn dawdle(edit game: Game, seat: Seat) {
   game.draft(seat, 0, if hand.size == hand_limit { hand.first() } else { none })
   if game.poet(seat).is_out_of_time() { game.drink(seat) } else { game.wait(seat) }
 }
+
+// Returns a deal after these turns. Each has the place that's drafted from, any card that's let go,
+// and any verse.
+pub fn replayed(seed: u32, turns: [(Size, Card?, List<Card>)]) -> Game {
+  var game = Game.new(seed)
+  for (place, released, verse) in turns {
+    seat = game.turn() else panic("the game is over")
+    game.draft(seat, place, released)
+    if verse.is_empty() { game.wait(seat) } else { game.recite(seat, verse) }
+  }
+
+  game
+}
