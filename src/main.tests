@@ -22,6 +22,13 @@ test "q quits, and the terminal is put back" {
   expect Stdout.out.contains("Before the Cup Arrives")
 }
 
+test "q exits with 0 once it's confirmed" {
+  run_as_written()
+  Env.arguments = ["--seed", "41"]
+  Stdin.after(1s, "\r1q\x0cq")
+  expect main() == 0
+}
+
 test "the mouse is left to the terminal, so that a verse can be selected and copied" {
   run_as_written()
   Stdin.after(1s, "q")

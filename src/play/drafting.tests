@@ -7,6 +7,59 @@ import ./player { Player }
 
 with Fs, Disk, FileInfo, FileControl = FakeDisk.new()
 
+test "a move that can't be made says why, and costs nothing" {
+  (key, refusal) = each(
+    (" ", "Take a card or recite first."),
+    ("x", "The cup hasn't reached you yet."),
+    ("e", "There's no card there."),
+    ("\r", "A verse needs at least one image."),
+    ("\t", "Nothing in your hand makes a verse just now."),
+  )
+
+  var player = Player.new(41)
+  expect player.press(key).contains(refusal)
+  expect player.row_of(:you).contains("6 breaths") and player.state.game.poet(:you).hand.size == 3
+}
+
+test "a card that costs more breaths than you have can't be taken" {
+  var player = Player.new(41)
+  _ = player.press("5 ")
+  player.hurry_rivals()
+  expect player.row_of(:you).contains(" 1 breath ")
+  expect player.press("2").contains("The cup would pass you before you reached that card.")
+  expect player.row_of(:you).contains(" 1 breath ")
+}
+
+test "a poet who has still spent the least time may take another card" {
+  var player = Player.new(5)
+  _ = player.press("1 ")
+  player.hurry_rivals()
+  screen = player.press("1")
+  prompt = screen.lines()[15]
+  expect player.state.game.poets[1..].all(poet => poet.has_answered)
+  expect prompt.contains(" You've still spent the least time. Take another, or recite ")
+  expect prompt.ends_with(" Autumn is barred")
+}
+
+test "no other move is made while you choose a card to let go, and Esc keeps them all" {
+  var player = Player.new(41)
+  for _ in 0..2 {
+    _ = player.press("1 ")
+    player.hurry_rivals()
+  }
+
+  hand = copy player.state.game.poet(:you).hand
+  screen = player.press("1")
+  expect screen.contains("Which card do you let go?")
+  expect screen.lines()[23].starts_with("a-e let that card go  Esc keep them all")
+  for key in ["\t", "\r", "x"] {
+    expect player.press(key).contains("First choose a card to let go, or press Esc.")
+  }
+
+  expect player.press("\x1b").contains("Your turn.") and player.row_of(:you).contains("4 breaths")
+  expect player.state.game.poet(:you).hand == hand and hand.size == 5
+}
+
 test "a full hand asks which card to let go, and the cup is drunk if there's no verse" {
   var player = Player.new(1)
   for _ in 0..2 {

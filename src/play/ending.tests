@@ -93,6 +93,20 @@ test "a cup that everyone drinks has no mark, and each other's comes just before
   }
 }
 
+test "a chain that stalls isn't dead, so everyone drinks the cups that are left" {
+  typed = "1____1___4eTE___TE_________1____1___3____TE___3_______1____1____1cx___1d____1b____3c"
+    + "_________1ex___"
+  var player = Player.new(646)
+  screen = player.press(typed.replace("E", "\r").replace("T", "\t").replace("_", " "))
+  expect screen.contains("You 58 · Komachi 56 · Shonagon 46 · Narihira 42")
+  expect player.state.game.cup == 5 and player.state.game.poets.all(poet => poet.has_answered)
+  expect not screen.contains("No card") and not player.press("\x1b").contains("No card")
+
+  _ = player.press("s")
+  saved = io.read_text("poem-646.txt")
+  for cup in 1..=5 { expect saved.contains("-- Cup {cup}:") == (cup <= 3) }
+}
+
 // A dead chain
 
 test "a dead chain ends the game, says why and who won, and leaves a poem to save" {

@@ -9,6 +9,11 @@ test "a line feed is Enter, as tmux sends it for the keypad's" {
   expect player.press("p\n").contains("Komachi is composing")
 }
 
+test "a carriage return and then a line feed are two Enters" {
+  var player = Player.new(41, season: :summer)
+  expect player.press("1dp\r\n").contains("took Maple river, recited +11")
+}
+
 // Each list has the ways that terminals send one key: Enter, Backspace, Up and Down.
 const spellings: List<List<Text>> = [
   ["\r", "\n", "\x1bOM"],

@@ -19,6 +19,13 @@ test "q asks before it throws a game away" {
   expect player.has_quit()
 }
 
+test "a key withdraws q's warning, but a combination that the game doesn't use doesn't" {
+  (between, quits) = each(("z", false), ("\x0c", true))
+  var player = Player.new(41)
+  screen = player.press("1q{between}q")
+  expect player.has_quit() == quits and (quits or screen.contains("Press q again to quit anyway."))
+}
+
 test "q still asks in a window that's too small" {
   var player = Player.new(1)
   _ = player.press("1")

@@ -47,6 +47,13 @@ test "a verse that doesn't link is refused, with the reason" {
   expect player.state.verse.is_empty() and player.state.game.chain.verses.size == 1
 }
 
+test "reciting a faulty verse doesn't repeat its fault" {
+  var player = Player.new(43, season: :spring)
+  fault = "It needs a fresh theme, for the next poet to link to."
+  expect player.press("a").contains(fault) and player.state.verse == [:bush_warbler]
+  expect player.press("\r").count(fault) == 1 and player.state.game.moves == 0
+}
+
 // The measure and the topics
 
 fn poem_of(before: List<Card>, last: [Card]) -> Chain {
