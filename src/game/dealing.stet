@@ -1,0 +1,136 @@
+// How a number, and perhaps a season, become the start of a game.
+part of game
+
+// The host begins with one of these. There's one for each season, in order.
+const openings: [[Card; 3]; 4] = [
+  [:hazy_moon, :petal_raft, :heron],
+  [:fireflies, :rice_planting, :fishing_boats],
+  [:silver_grass, :wild_geese, :gulls],
+  [:snowy_peak, :woodsmoke, :charcoal_fire],
+]
+
+const starting_hand = 3
+
+// Without a season, the seed chooses the host's verse too.
+pub fn Game.new(seed: u32, season: Season? = none) -> Game {
+  claim result.cup == 1 and result.turn() == :you and result.drafter is none
+  claim follow_the_host(result.topics, result.chain.last().cards)
+  claim if season is some(chosen) { result.opens_in(chosen) }
+  claim every poet in result.poets {
+    poet.spent == 0 and not poet.has_answered and poet.hand.size == 3
+  }
+
+  var rng = random.new(seed)
+  drawn = openings[rng.below(openings.size)]
+  var deck = leave_out(drawn, Card.all)
+  prove every card: Card { copies_in(Card.all, card) == 1 }
+  prove deck.size >= 82
+  prove every card in Card.all { copies_in(drawn, card) == Int(drawn.has(card)) }
+  prove every card in Card.all { copies_in(deck, card) == Int(not drawn.has(card)) }
+  rng.shuffle(edit deck)
+  prove every card in Card.all { copies_in(deck, card) + copies_in(drawn, card) == 1 }
+
+  // The season comes in after the shuffle, so that every other card lies where the seed put it.
+  opening = if season is some(chosen) { opening_of(chosen) } else { drawn }
+  trade(edit deck, opening, drawn)
+  stream = deal(edit deck, stream_size)
+  poets = [
+    Poet { hand: deal(edit deck, starting_hand) },
+    Poet { hand: deal(edit deck, starting_hand) },
+    Poet { hand: deal(edit deck, starting_hand) },
+    Poet { hand: deal(edit deck, starting_hand) },
+  ]
+
+  prove deck.size >= 65 and every poet in poets { poet.hand.size == 3 and not poet.has_answered }
+  prove every card in Card.all {
+    copies_in(deck, card)
+        + copies_in(stream, card)
+        + copies_in(poets[0].hand, card)
+        + copies_in(poets[1].hand, card)
+        + copies_in(poets[2].hand, card)
+        + copies_in(poets[3].hand, card)
+        + copies_in(opening, card)
+      == 1
+  }
+
+  prove every card in Card.all {
+    poets.sum(poet => copies_in(poet.hand, card))
+      == copies_in(poets[0].hand, card)
+        + copies_in(poets[1].hand, card)
+        + copies_in(poets[2].hand, card)
+        + copies_in(poets[3].hand, card)
+  }
+
+  poem = Chain.new(copy opening[..])
+  prove every card in Card.all {
+    poem.verses.sum(verse => copies_in(verse.cards, card)) == copies_in(opening, card)
+  }
+
+  proof the_host_can_be_followed(poem)
+  prove if season is some(chosen) { is_opening_of(poem.verses[0].cards, chosen) }
+
+  // The topics are drawn last, so that they don't change the cards that a deal gives.
+  Game { deck, stream, poets, chain: poem, topics: topics.choose(opening, edit rng) }
+}
+
+// The verse is one of the host's four, and has this season and no other.
+spec fn is_opening_of(verse: [Card], season: Season) -> Bool {
+  (any opening in openings { verse == opening[..] }) and every theme in Theme.all {
+    (theme.is_season and carries(verse, theme)) == (theme == season.theme)
+  }
+}
+
+fn opening_of(season: Season) -> [Card; 3] {
+  claim is_opening_of(result, season)
+
+  openings[Int(season)]
+}
+
+pub spec fn Game.opens_in(self, season: Season) -> Bool {
+  is_opening_of(@chain.verses[0].cards, season) and follow_the_host(@topics, @chain.verses[0].cards)
+}
+
+fn leave_out(opening: [Card; 3], cards: [Card]) -> List<Card> {
+  claim result.size
+      + copies_in(cards, opening[0])
+      + copies_in(cards, opening[1])
+      + copies_in(cards, opening[2])
+    >= cards.size
+
+  claim every card: Card {
+    copies_in(result, card) == if opening.has(card) { 0 } else { copies_in(cards, card) }
+  }
+
+  cards.filter(card => not opening.has(card))
+}
+
+// Puts each card of `unused` in the place of the card that has the same line in `opening`.
+fn substitute(deck: [Card], opening: [Card; 3], unused: [Card; 3]) -> List<Card> {
+  proved require has_no_repeats(opening)
+  claim result.size == deck.size
+  claim every card: Card {
+    copies_in(result, card)
+      == (if opening.has(card) { 0 } else { copies_in(deck, card) })
+        + (if card == unused[0] { copies_in(deck, opening[0]) } else { 0 })
+        + (if card == unused[1] { copies_in(deck, opening[1]) } else { 0 })
+        + (if card == unused[2] { copies_in(deck, opening[2]) } else { 0 })
+  }
+
+  deck.map(card => if opening.find(card) is some(at) { unused[at] } else { card })
+}
+
+// The host takes the cards of `opening` from the deck, and gives back those of `unused`.
+fn trade(edit deck: List<Card>, opening: [Card; 3], unused: [Card; 3]) {
+  proved require openings.has(opening) and openings.has(unused)
+  proved require every card in Card.all { copies_in(deck, card) + copies_in(unused, card) == 1 }
+  claim every card in Card.all { copies_in(deck, card) + copies_in(opening, card) == 1 }
+  claim deck.size == (old deck).size
+
+  prove has_no_repeats(opening) and has_no_repeats(unused)
+  prove opening == unused or every card in opening { not unused.has(card) }
+  prove every card: Card { Card.all.has(card) }
+  prove every card: Card { copies_in(opening, card) == Int(opening.has(card)) }
+  prove every card: Card { copies_in(unused, card) == Int(unused.has(card)) }
+  prove every card: Card { copies_in(deck, card) == Int(not unused.has(card)) }
+  if opening != unused { deck = substitute(deck, opening, unused) }
+}
