@@ -9,6 +9,8 @@ import ./topics { follow_the_host }
 
 part game/dealing, game/moves, game/piles, game/proofs
 
+// The code uses these names, but claims and specs write out the numbers that README.md gives. That
+// way a slip in a constant breaks a proof, where it would otherwise change the rule as well.
 pub const cups = 5
 pub const breaths_per_cup = 6
 pub const stream_size = 5
@@ -55,7 +57,7 @@ pub type Game {
   claim @is_chain_dead == @chain.is_dead()
   claim every card in Card.all { @copies_of(card) == 1 }
   claim every poet in @poets {
-    poet.spent <= breaths_per_cup and poet.hand.size <= hand_limit and poet.moved_at <= @moves
+    poet.spent <= 6 and poet.hand.size <= 5 and poet.moved_at <= @moves
   }
   claim if @drafter is some(seat) { not @poets[Int(seat)].has_answered and not @is_chain_dead }
 

@@ -22,55 +22,62 @@ pub fn Game.new(seed: u32, season: Season? = none) -> Game {
 
   var rng = random.new(seed)
   drawn = openings[rng.below(openings.size)]
-  var deck = leave_out(drawn, Card.all)
-  prove every card: Card { copies_in(Card.all, card) == 1 }
-  prove deck.size >= 82
-  prove every card in Card.all { copies_in(drawn, card) == Int(drawn.has(card)) }
-  prove every card in Card.all { copies_in(deck, card) == Int(not drawn.has(card)) }
-  rng.shuffle(edit deck)
-  prove every card in Card.all { copies_in(deck, card) + copies_in(drawn, card) == 1 }
+  var deck = shuffled_without(drawn, edit rng)
 
   // The season comes in after the shuffle, so that every other card lies where the seed put it.
   opening = if season is some(chosen) { opening_of(chosen) } else { drawn }
   trade(edit deck, opening, drawn)
   stream = deal(edit deck, stream_size)
-  poets = [
+  poets = deal_hands(edit deck)
+
+  // The topics are drawn last, so that they don't change the cards that a deal gives.
+  Game { deck, stream, poets, chain: begin_poem(opening), topics: topics.choose(opening, edit rng) }
+}
+
+// Returns every card but the host's, in a random order.
+fn shuffled_without(opening: [Card; 3], edit rng: random.Rng) -> List<Card> {
+  proved require openings.has(opening)
+  claim result.size >= 82
+  claim every card in Card.all { copies_in(result, card) + copies_in(opening, card) == 1 }
+
+  var deck = leave_out(opening, Card.all)
+  prove every card: Card { copies_in(Card.all, card) == 1 }
+  prove deck.size >= 82
+  prove every card in Card.all { copies_in(opening, card) == Int(opening.has(card)) }
+  prove every card in Card.all { copies_in(deck, card) == Int(not opening.has(card)) }
+  rng.shuffle(edit deck)
+  deck
+}
+
+fn deal_hands(edit deck: List<Card>) -> [Poet; 4] {
+  require deck.size >= 4 * starting_hand
+  claim deck.size == (old deck).size - 12
+  claim every poet in result { poet == Poet { hand: poet.hand } and poet.hand.size == 3 }
+  claim every card in Card.all {
+    copies_in(deck, card) + result.sum(poet => copies_in(poet.hand, card))
+      == copies_in(old deck, card)
+  }
+
+  [
     Poet { hand: deal(edit deck, starting_hand) },
     Poet { hand: deal(edit deck, starting_hand) },
     Poet { hand: deal(edit deck, starting_hand) },
     Poet { hand: deal(edit deck, starting_hand) },
   ]
+}
 
-  prove deck.size >= 65 and every poet in poets { poet.hand.size == 3 and not poet.has_answered }
-  prove every card in Card.all {
-    copies_in(deck, card)
-        + copies_in(stream, card)
-        + copies_in(poets[0].hand, card)
-        + copies_in(poets[1].hand, card)
-        + copies_in(poets[2].hand, card)
-        + copies_in(poets[3].hand, card)
-        + copies_in(opening, card)
-      == 1
-  }
-
-  prove every card in Card.all {
-    poets.sum(poet => copies_in(poet.hand, card))
-      == copies_in(poets[0].hand, card)
-        + copies_in(poets[1].hand, card)
-        + copies_in(poets[2].hand, card)
-        + copies_in(poets[3].hand, card)
+// Returns a poem that has only the host's verse.
+fn begin_poem(opening: [Card; 3]) -> Chain {
+  proved require openings.has(opening)
+  claim result.verses.size == 1 and result.verses[0].cards == opening[..]
+  claim not result.is_dead()
+  claim every card in Card.all {
+    result.verses.sum(verse => copies_in(verse.cards, card)) == copies_in(opening, card)
   }
 
   poem = Chain.new(copy opening[..])
-  prove every card in Card.all {
-    poem.verses.sum(verse => copies_in(verse.cards, card)) == copies_in(opening, card)
-  }
-
   proof the_host_can_be_followed(poem)
-  prove if season is some(chosen) { is_opening_of(poem.verses[0].cards, chosen) }
-
-  // The topics are drawn last, so that they don't change the cards that a deal gives.
-  Game { deck, stream, poets, chain: poem, topics: topics.choose(opening, edit rng) }
+  poem
 }
 
 // The verse is one of the host's four, and has this season and no other.

@@ -4,14 +4,15 @@ part of game
 // Takes a card from the stream. A poet with a full hand names a card to let go, which goes under
 // the deck.
 pub fn Game.draft(edit self, seat: Seat, place: Size, released: Card? = none) {
+  // The poet can take any card within reach that they have room for, on their turn.
   claim succeeds
     == ((old self).may_draft(seat)
       and place < old @stream.size
       and (old self).poet(seat).spent + place + 1 <= 6
       and (old self).poet(seat).has_room_with(released))
 
+  // Nobody drafts for a cup that they've answered, or ahead of a poet who has spent less time.
   claim if succeeds { not (old self).poet(seat).has_answered }
-  claim every other in Seat.all { other == seat or @poet(other) == (old self).poet(other) }
   claim if succeeds {
     every other in Seat.all {
       (old self).poet(other).has_answered
@@ -19,10 +20,14 @@ pub fn Game.draft(edit self, seat: Seat, place: Size, released: Card? = none) {
     }
   }
 
+  // The poet gets the card, and pays a breath more for each place upstream.
   claim if succeeds {
     @poet(seat).spent == (old self).poet(seat).spent + place + 1
       and @poet(seat).hand.has((old @stream)[place])
   }
+
+  // They keep every card that they didn't let go.
+  claim every card in (old self).poet(seat).hand { card == released or @poet(seat).hand.has(card) }
 
   // The other cards float down in order, and one that's let go joins the end of the line.
   claim if succeeds {
@@ -30,12 +35,15 @@ pub fn Game.draft(edit self, seat: Seat, place: Size, released: Card? = none) {
       == (old @stream).without(place) + old @deck + if released is some(card) { [card] } else { [] }
   }
 
+  // It's still their turn, and after it they lose any tie in time.
   claim if succeeds { goes_to_the_back(seat, old self, self) and @drafter == seat }
+
+  // The other poets, the poem and the cup are left alone.
+  claim every other in Seat.all { other == seat or @poet(other) == (old self).poet(other) }
   claim @chain == old @chain and @cup == old @cup
-  claim every card in (old self).poet(seat).hand { card == released or @poet(seat).hand.has(card) }
 
   if @draft_refusal(seat, place) is some(refusal) { fail refusal }
-  proof deck_lasts(self, seat)
+  proof deck_lasts(self, seat)  // So there's always a card to float in.
   prove @moves <= 140
   edit poet = @poets[Int(seat)]
   if released is some(card) {
@@ -47,7 +55,7 @@ pub fn Game.draft(edit self, seat: Seat, place: Size, released: Card? = none) {
   }
 
   move_card(edit @stream, place, edit poet.hand)
-  if not @deck.is_empty() { move_card(edit @deck, 0, edit @stream) }
+  move_card(edit @deck, 0, edit @stream)
   poet.spent += cost_of(place)
   @moves += 1
   poet.moved_at = @moves

@@ -15,6 +15,7 @@ proof fn the_host_can_be_followed(poem: Chain) {
   prove is_allowed(verse, poem.last().cards, poem.before_last())
 }
 
+// If the deck were empty, this poet would have a full hand, and so would let a card go into it.
 proof fn deck_lasts(state: Game, seat: Seat) {
   require not state.poets[Int(seat)].has_answered
   claim state.deck.size + state.poets[Int(seat)].hand.size >= 5
