@@ -9,6 +9,8 @@ import ./poem_file
 import ./rival
 import ./score { Reason, points_by_the_rules }
 
+part app/discard
+
 // A verse takes up to six rows, with its reason and the row above it.
 pub const verses_per_page = 3
 
@@ -19,12 +21,8 @@ pub type Page = garden | poem | rivals | rules | points
 pub data Deed { took: Card? = none, outcome: Outcome = :waited, is_aimed_at_you: Bool = false }
 pub type Outcome = waited | recited(points: Int) | drank
 
-// The keys that can discard a poem, and what each asks for first if it isn't saved.
-pub table Discard | request: Str {
-  quit            | "Press q again to quit anyway."
-  deal            | "Press n again to deal anyway."
-  interrupt       | "Press Ctrl-C again to quit."
-}
+// Why the latest key didn't do what it stands for.
+pub type Notice = remark(Text) | warning(Discard)
 
 pub type App {
   pub readonly deal: Deal,
@@ -44,10 +42,7 @@ pub type App {
   // How far each poet's cup is drawn from them. It drifts to where the game has it.
   pub readonly cup_steps: [Int; 4] = [breaths_per_cup; 4],
   pub readonly saved_as: Text? = none,
-  // Why the latest key was refused.
-  pub notice: Text = "",
-  // The key that will discard this game if it's pressed again straight away.
-  pub warned_of: Discard? = none,
+  pub readonly notice: Notice? = none,
 }
   // A rival plays a whole turn at once, so only the player is ever partway through one.
   claim @game.drafter is none or @game.drafter == :you
@@ -97,7 +92,17 @@ pub fn App.drift_cups(edit self) {
   }
 }
 
-pub fn App.has_unsaved_play(self) -> Bool { @game.moves > 0 and @saved_as is none }
+pub fn App.remark(edit self, text: Str) { @notice = :remark(text) }
+
+pub fn App.clear_notice(edit self) { @notice = none }
+
+pub fn App.notice_text(self) -> Text {
+  match @notice {
+    none => ""
+    some(:remark(text)) => text
+    some(:warning(discard)) => discard.warning()
+  }
+}
 
 // The deals go round, so the largest is followed by 0.
 pub fn App.deal_again(edit self) {
@@ -119,14 +124,14 @@ pub fn App.save(edit self) {
   claim @saved_as is none or (last poem_file.save returned name and @saved_as == name)
 
   if not @game.is_over() {
-    @notice = "The poem can be saved once the last cup has passed."
+    @remark("The poem can be saved once the last cup has passed.")
     return
   }
 
   if @page is not :poem { @toggle(:poem) }
   @saved_as = poem_file.save(@game.chain, @deal, @saved_as) catch e {
     @saved_as = none
-    @notice = "Not saved: {e}"
+    @remark("Not saved: {e}")
     return
   }
 }
@@ -145,10 +150,10 @@ table explain(refusal: Refusal) -> Str {
 pub fn App.reach(edit self, place: Size) {
   @reaching_for = none
   if @game.draft_refusal(:you, place) is some(refusal) {
-    @notice = if refusal is :not_your_turn and @game.turn() == :you {
-      "You've taken your card for this turn."
+    if refusal is :not_your_turn and @game.turn() == :you {
+      @remark("You've taken your card for this turn.")
     } else {
-      explain(refusal)
+      @refuse(refusal)
     }
   } else if @game.poet(:you).hand.size == hand_limit {
     @reaching_for = place
@@ -171,7 +176,7 @@ pub fn App.choose_card(edit self, slot: Size) {
   if @verse.has(card) {
     @verse.retain(each => each != card)
   } else if @verse.size == max_images {
-    @notice = "{Fault.too_long}"
+    @remark("{Fault.too_long}")
   } else {
     @verse.push(card)
   }
@@ -216,16 +221,16 @@ pub fn App.suggest(edit self) {
   if @best_verse() is some(best) {
     @verse = best.cards
   } else {
-    @notice = "Nothing in your hand makes a verse just now."
+    @remark("Nothing in your hand makes a verse just now.")
   }
 }
 
 pub fn App.recite(edit self) {
   took = @just_took()
   @game.recite(:you, @verse) catch e {
-    @notice = match e {
-      Refusal(refusal) => explain(refusal)
-      Fault(fault) => "{fault}"
+    match e {
+      Refusal(refusal) => @refuse(refusal)
+      Fault(fault) => @remark("{fault}")
     }
 
     return
@@ -267,14 +272,14 @@ pub fn App.move_rival(edit self) {
 fn App.record(edit self, seat: Seat, deed: Deed) {
   @deeds[Int(seat)] = deed
   @has_new_verse = deed.outcome is :recited(_)
-  @notice.clear()
+  @clear_notice()
   if @game.is_over() {
     @verse.clear()
     @toggle(:poem)
   }
 }
 
-fn App.refuse(edit self, refusal: Refusal) { @notice = explain(refusal) }
+fn App.refuse(edit self, refusal: Refusal) { @remark(explain(refusal)) }
 
 fn App.just_took(self) -> Card? {
   if @game.drafter == :you { @deeds[Int(Seat.you)].took } else { none }

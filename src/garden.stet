@@ -240,11 +240,14 @@ fn draw_your_verse(edit frame: Frame, row: Int, state: App) {
     frame.put(0, row + 2, "Arrange a verse with the letters on your cards.", paint.faint)
   } else if poem.fault(state.verse) is some(fault) {
     // Trying to recite a faulty verse makes its fault stand out, and doesn't repeat it.
-    if state.notice == "{fault}" { return frame.put(0, row + 2, state.notice, paint.lacquer) }
+    if state.notice_text() == "{fault}" {
+      return frame.put(0, row + 2, state.notice_text(), paint.lacquer)
+    }
+
     frame.put(0, row + 2, "{fault}", paint.stale)
   } else {
     _ = paint.put_reason(edit frame, row + 2, state.reason(), paint.open)
   }
 
-  paint.put_right(edit frame, row + 1, state.notice, paint.lacquer)
+  paint.put_right(edit frame, row + 1, state.notice_text(), paint.lacquer)
 }

@@ -5,17 +5,32 @@ import ./app { App, Discard, verses_per_page }
 
 pub const hand_keys = "abcde"
 
-// Returns false to leave the event to term_ui. That's how Ctrl-C ends the game, as interrupted.
+// Returns false to leave the event to term_ui.
 pub fn handle(edit state: App, event: tui.Event, is_page_shown: Bool) -> Bool {
-  if event is :key(:char('c'), :ctrl) {
-    if not state.has_unsaved_play() or state.warned_of == :interrupt { return false }
-    warn(edit state, :interrupt)
+  if discard_of(event, state, is_page_shown) is some(discard) {
+    if not state.confirm(discard) { return true }
+    match discard {
+      :quit => ui.quit()
+      :deal => state.deal_again()
+      :interrupt => return false  // term_ui then ends the game, as interrupted.
+    }
   } else {
     key = key_of(event) else return false
-    press(edit state, key, is_page_shown)
+    state.clear_notice()
+    if is_page_shown { press(edit state, key) }
   }
 
   true
+}
+
+// q and Ctrl-C are the only keys that work while the window is too small to show the page.
+fn discard_of(event: tui.Event, state: App, is_page_shown: Bool) -> Discard? {
+  match event {
+    :key(:char('q'), :plain) => :quit
+    :key(:char('c'), :ctrl) => :interrupt
+    :key(:char('n'), :plain) if is_page_shown and state.game.is_over() => :deal
+    else => none
+  }
 }
 
 fn key_of(event: tui.Event) -> Key? {
@@ -27,17 +42,9 @@ fn key_of(event: tui.Event) -> Key? {
   }
 }
 
-// If the window is too small to show the page, only q works.
-pub fn press(edit state: App, key: Key, is_page_shown: Bool = true) {
-  state.notice.clear()
-  warned_of = state.warned_of.take()
+// Acts on any key but those that discard the poem.
+pub fn press(edit state: App, key: Key) {
   match key {
-    :char('q') if state.has_unsaved_play() and warned_of != :quit => warn(edit state, :quit)
-    :char('q') => ui.quit()
-    _ if not is_page_shown => {}
-    :char('n') if not state.game.is_over() => {}
-    :char('n') if state.has_unsaved_play() and warned_of != :deal => warn(edit state, :deal)
-    :char('n') => state.deal_again()
     :char('p') => state.toggle(:poem)
     :char('r') => state.toggle(:rivals)
     :char('?') => state.toggle(if state.page is :points { :garden } else { :rules })
@@ -54,11 +61,6 @@ pub fn press(edit state: App, key: Key, is_page_shown: Bool = true) {
   }
 }
 
-fn warn(edit state: App, key: Discard) {
-  state.warned_of = key
-  state.notice = "This poem isn't saved. {key.request}"
-}
-
 fn press_in_garden(edit state: App, key: Key) {
   if state.game.is_over() { return }
   match key {
@@ -66,7 +68,7 @@ fn press_in_garden(edit state: App, key: Key) {
     :char(letter) if letter is 'a'..='e' => state.choose_card(Int(letter) - Int('a'))
     :backspace | :escape => state.take_back()
     _ if state.reaching_for is not none =>
-      state.notice = "First choose a card to let go, or press Esc."
+      state.remark("First choose a card to let go, or press Esc.")
     :tab => state.suggest()
     :enter => state.recite()
     :char(' ') if state.rival_to_move() is not none => state.move_rival()

@@ -31,7 +31,7 @@ pub fn draw(edit frame: Frame, state: App) {
     row = draw_verse(edit frame, row + 1, poem, at)
   }
 
-  if state.notice.is_empty() and state.saved_as is some(name) {
+  if state.notice is none and state.saved_as is some(name) {
     frame.put(0, frame.rows - 2, "Saved as {name}", paint.open)
   }
 }

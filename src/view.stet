@@ -30,7 +30,7 @@ fn ask_for_room(state: App) {
   ui.canvas((edit frame) => {
     frame.put(0, 0, "The garden needs {paint.width} by {paint.height}.", paint.strong)
     frame.put(0, 1, "Please enlarge the window.", paint.plain)
-    frame.put(0, 2, state.notice, paint.lacquer)
+    frame.put(0, 2, state.notice_text(), paint.lacquer)
   })
 }
 
@@ -46,7 +46,7 @@ fn show_page(edit state: App) {
 
 // Rivals wait while the player is on another page, or has been asked to confirm something.
 fn pace_rivals(edit state: App) {
-  if state.page is not :garden or state.warned_of is not none { return }
+  if state.page is not :garden or state.is_warning_shown() { return }
   if state.rival_to_move() is none { return }
   pause = if state.has_new_verse { rival_pause + reading_pause } else { rival_pause }
   if ui.after("rival after move {state.game.moves}", pause) { state.move_rival() }
@@ -67,7 +67,7 @@ fn draw(edit frame: Frame, state: App, drift: Int) {
   if state.page is not :garden {
     page.put(0, 0, "Before the Cup Arrives", paint.strong)
     paint.put_right(edit page, 0, garden.cup_and_deal(state), paint.faint)
-    page.put(0, page.rows - 2, state.notice, paint.lacquer)
+    page.put(0, page.rows - 2, state.notice_text(), paint.lacquer)
   }
 
   paint.key_help(edit page, keys.help(state))

@@ -117,7 +117,7 @@ fn expect_whole_verse(state: App) {
   draw(edit frame, state, 0)
   (screen, poem) = (frame.text(), state.game.chain)
   expect screen.replace(" /\n", " / ").contains(words.lines_of(state.verse).join(" / "))
-  expect screen.contains(state.notice)
+  expect screen.contains(state.notice_text())
   if state.verse.is_empty() { return }
   if poem.fault(state.verse) is some(fault) {
     expect screen.contains("{fault}")
@@ -154,7 +154,7 @@ test "the longest lines are shown whole, with their reason or refusal, after any
   for position in positions(seed) {
     for key in pressed {
       var state = app.arranging(position, longest)
-      keys.press(edit state, key)
+      _ = keys.handle(edit state, :key(key, :plain), is_page_shown: true)
       if not state.game.is_over() { expect_whole_verse(state) }
     }
   }
