@@ -22,7 +22,10 @@ pub data Deed { took: Card? = none, outcome: Outcome = :waited, is_aimed_at_you:
 pub type Outcome = waited | recited(points: Int) | drank
 
 // Why the latest key didn't do what it stands for.
-pub type Notice = remark(Text) | warning(Discard)
+pub type Notice =
+  | remark(Text)
+  | faulty_verse(Fault)  // The player tried to recite the verse that they've arranged.
+  | warning(Discard)
 
 pub type App {
   pub readonly deal: Deal,
@@ -100,6 +103,7 @@ pub fn App.notice_text(self) -> Text {
   match @notice {
     none => ""
     some(:remark(text)) => text
+    some(:faulty_verse(fault)) => "{fault}"
     some(:warning(discard)) => discard.warning()
   }
 }
@@ -230,7 +234,8 @@ pub fn App.recite(edit self) {
   @game.recite(:you, @verse) catch e {
     match e {
       Refusal(refusal) => @refuse(refusal)
-      Fault(fault) => @remark("{fault}")
+      Fault(:empty) => @remark("{Fault.empty}")
+      Fault(fault) => @notice = :faulty_verse(fault)
     }
 
     return

@@ -12,9 +12,12 @@ pub fn Deal.new(seed: u32, season: Season? = none) -> Deal {
   Deal { seed, season: if Game.new(seed, season) == Game.new(seed) { none } else { season } }
 }
 
-pub fn Deal.title(self, is_short: Bool = false) -> Text {
-  if not is_short and @season is some(season) { "deal {@seed} in {season}" } else { "deal {@seed}" }
+pub fn Deal.title(self) -> Text {
+  if @season is some(season) { "{@short_title()} in {season}" } else { @short_title() }
 }
+
+// This is for where there's no room for the season.
+pub fn Deal.short_title(self) -> Text { "deal {@seed}" }
 
 expect Deal.new(41, :summer).title() == "deal 41 in summer"
 expect Deal.new(41, :autumn).title() == "deal 41"

@@ -2,9 +2,9 @@
 // with their cups, and the player's hand.
 import extra/tui { Frame, Run }
 import ./app { App, Deed }
-import ./cards { Theme }
+import ./cards { Card, Theme }
 import ./chain { Chain, Seat, Verse }
-import ./game { Game, breaths_per_cup, cost_of, cups }
+import ./game { Game, breaths_per_cup, cost_of }
 import ./keys { hand_keys }
 import ./link { has_theme }
 import ./paint { run }
@@ -32,14 +32,14 @@ pub fn draw(edit frame: Frame, state: App, drift: Int) {
   // A tall terminal gets a blank row between the parts.
   gap = Int(frame.rows >= paint.height + 5)
   draw_chain(edit frame, gap, state.game.chain, state.game.is_over())
-  draw_cup_and_deal(edit frame, 6 + gap, state)
+  draw_reason_and_deal(edit frame, 5 + gap, state)
   draw_stream(edit frame, 7 + 2 * gap, state, drift)
   for seat in Seat.all {
     draw_poet(edit frame, 11 + 3 * gap + Int(seat), state, seat, drift)
   }
 
   draw_hand(edit frame, 15 + 4 * gap, state)
-  draw_your_verse(edit frame, 19 + 5 * gap, state)
+  draw_foot(edit frame, 19 + 5 * gap, state)
 }
 
 fn draw_chain(edit frame: Frame, row: Int, poem: Chain, is_finished: Bool = false) {
@@ -56,7 +56,6 @@ fn draw_chain(edit frame: Frame, row: Int, poem: Chain, is_finished: Bool = fals
     draw_verse(edit frame, 0, row, run(older, paint.lacquer), poem.verses[count - 2])
     stale = Theme.all.filter(theme => has_theme(poem.before_last(), theme))
     frame.put(0, row + 4, stale.map(theme => theme.title()).join(" "), paint.stale)
-    _ = paint.put_reason(edit frame, row + 5, poem.reason_at(count - 1), paint.faint)
   }
 
   draw_verse(edit frame, link_column, row, run(newer, paint.open), poem.last())
@@ -77,6 +76,27 @@ fn open_themes(poem: Chain) -> Text {
   open.map(theme => theme.title() + if has_theme(final_image, theme) { "~" } else { "" }).join(" ")
 }
 
+// The last verse's reason may run on to the row that names the cup and the deal.
+fn draw_reason_and_deal(edit frame: Frame, row: Int, state: App) {
+  last = state.game.chain.verses.size - 1
+  reason: List<Text> = if last == 0 {
+    []
+  } else {
+    paint.reason_rows(state.game.chain.reason_at(last))
+  }
+
+  for at, text in reason { frame.put(0, row + at, text, paint.faint) }
+  taken = if reason.get(1) is some(second_row) { second_row.size } else { 0 }
+  paint.put_right(edit frame, row + 1, heading_beside(taken, state), paint.faint)
+}
+
+// The deal's season is left out if it would touch the `taken` columns at the start of its row.
+fn heading_beside(taken: Int, state: App) -> Text {
+  whole = paint.heading(state.game, state.deal.title())
+  if taken + tui.display_width(whole) < paint.width { return whole }
+  paint.heading(state.game, state.deal.short_title())
+}
+
 fn draw_water(edit frame: Frame, column: Int, row: Int, cells: Int, drift: Int) {
   pattern = ripples.char_list()
   for cell in 0..cells {
@@ -87,24 +107,6 @@ fn draw_water(edit frame: Frame, column: Int, row: Int, cells: Int, drift: Int) 
       paint.water,
     )
   }
-}
-
-pub fn cup_and_deal(state: App, is_short: Bool = false) -> Text {
-  "Cup {state.game.cup} of {cups} · {state.deal.title(is_short)}"
-}
-
-// The last verse's reason may run on to this row. The season is left out while the two would touch.
-fn draw_cup_and_deal(edit frame: Frame, row: Int, state: App) {
-  last = state.game.chain.verses.size - 1
-  reason: List<Text> = if last == 0 {
-    []
-  } else {
-    paint.reason_rows(state.game.chain.reason_at(last))
-  }
-
-  would_touch = reason.get(1) is some(rest)
-    and rest.size + tui.display_width(cup_and_deal(state)) >= paint.width
-  paint.put_right(edit frame, row, cup_and_deal(state, is_short: would_touch), paint.faint)
 }
 
 fn draw_topics(edit frame: Frame, row: Int, current: Game) {
@@ -216,12 +218,26 @@ fn draw_hand(edit frame: Frame, row: Int, state: App) {
   }
 }
 
-// Shows the verse that's being arranged, and under it what it would score or why it can't be
-// recited, or at the end who won. A long verse has its last line on a second row, which it shares
-// with any notice, and a long reason shares its second row with the measure.
-fn draw_your_verse(edit frame: Frame, row: Int, state: App) {
-  poem = state.game.chain
-  lines = words.lines_of(state.verse)
+// The four rows under the hand. A long verse shares its second row with any notice, and a long
+// reason shares its second row with the measure.
+fn draw_foot(edit frame: Frame, row: Int, state: App) {
+  if state.game.is_over() {
+    frame.put(0, row + 2, reading.outcome(state.game.chain.leaders()), paint.gold)
+  } else {
+    draw_your_verse(edit frame, row, state.verse)
+    draw_reason_or_fault(edit frame, row + 2, state)
+    draw_measure(edit frame, row + 3, state.game.chain)
+  }
+
+  // A verse's fault is on the screen already.
+  if state.notice is not some(:faulty_verse(_)) {
+    paint.put_right(edit frame, row + 1, state.notice_text(), paint.lacquer)
+  }
+}
+
+// A long verse has its last line on a second row.
+fn draw_your_verse(edit frame: Frame, row: Int, verse: [Card]) {
+  lines = words.lines_of(verse)
   whole = lines.join(" / ")
   if whole.size <= paint.width {
     frame.put(0, row, whole, paint.verse)
@@ -229,25 +245,22 @@ fn draw_your_verse(edit frame: Frame, row: Int, state: App) {
     frame.put(0, row, "{lines[..lines.size - 1].join(" / ")} /", paint.verse)
     frame.put(0, row + 1, lines[lines.size - 1], paint.verse)
   }
+}
 
-  if not state.game.is_over() and score.measure_after(poem.last().cards) is some(cards) {
-    paint.put_right(edit frame, row + 3, "{cards} cards would be in measure", paint.plain)
-  }
-
-  if state.game.is_over() {
-    frame.put(0, row + 2, reading.outcome(poem.leaders()), paint.gold)
-  } else if state.verse.is_empty() {
-    frame.put(0, row + 2, "Arrange a verse with the letters on your cards.", paint.faint)
-  } else if poem.fault(state.verse) is some(fault) {
-    // Trying to recite a faulty verse makes its fault stand out, and doesn't repeat it.
-    if state.notice_text() == "{fault}" {
-      return frame.put(0, row + 2, state.notice_text(), paint.lacquer)
-    }
-
-    frame.put(0, row + 2, "{fault}", paint.stale)
+// Says what your verse would score, or why it can't be recited, which stands out if you try to.
+fn draw_reason_or_fault(edit frame: Frame, row: Int, state: App) {
+  if state.verse.is_empty() {
+    frame.put(0, row, "Arrange a verse with the letters on your cards.", paint.faint)
+  } else if state.game.chain.fault(state.verse) is some(fault) {
+    style = if state.notice is some(:faulty_verse(_)) { paint.lacquer } else { paint.stale }
+    frame.put(0, row, "{fault}", style)
   } else {
-    _ = paint.put_reason(edit frame, row + 2, state.reason(), paint.open)
+    _ = paint.put_reason(edit frame, row, state.reason(), paint.open)
   }
+}
 
-  paint.put_right(edit frame, row + 1, state.notice_text(), paint.lacquer)
+fn draw_measure(edit frame: Frame, row: Int, poem: Chain) {
+  if score.measure_after(poem.last().cards) is some(cards) {
+    paint.put_right(edit frame, row, "{cards} cards would be in measure", paint.plain)
+  }
 }

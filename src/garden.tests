@@ -1,5 +1,5 @@
 import ./chain { first_cup }
-import ./cards { Card, Season }
+import ./cards { Season }
 import ./deal { Deal }
 import ./samples {
   cells, expect_marks, notes_on_cards, on_cards, positions, reason_on, rows_of, your_topic,
@@ -179,8 +179,12 @@ test "every line of every card fits in its half of the screen" {
   }
 }
 
-test "the longest deal stays clear of a reason's second row" {
-  expect paint.second_row_width < 80 - cup_and_deal(App.new(u32.max_value())).char_count()
+test "the longest name of a deal stays clear of a reason's second row, however long that is" {
+  state = App.new(u32.max_value(), :spring)
+  expect heading_beside(0, state) == "Cup 1 of 5 · deal 4294967295 in spring"
+  for taken in 0..=paint.second_row_width {
+    expect taken < 80 - heading_beside(taken, state).char_count()
+  }
 }
 
 // Returns how many spaces would lie between the reason and the deal's whole name.
@@ -233,4 +237,15 @@ test "gold marks whose turn it is, and red a cup that's about to arrive" (seed: 
         == (poet.spent >= 5 and not poet.has_answered)
     }
   }
+}
+
+test "a verse's fault stands out once you've tried to recite it" {
+  var state = App.new(1)
+  state.choose_card(1)
+  has_tried = each(false, true)
+  if has_tried { state.recite() }
+  var frame = Frame.new((80, 24))
+  draw(edit frame, state, 0)
+  style = if has_tried { paint.lacquer } else { paint.stale }
+  expect frame.runs()[21].has(run("It shares no theme with the last verse.", style))
 }

@@ -2,7 +2,7 @@
 import extra/tui { Frame, Run, Style }
 import ./cards { Card, Theme }
 import ./chain { Chain }
-import ./game { Game }
+import ./game { Game, cups }
 import ./link { has_theme }
 import ./score { Reason }
 
@@ -37,6 +37,11 @@ pub fn put_right(edit frame: Frame, row: Int, text: Str, style: Style) {
 pub fn rule(edit frame: Frame, row: Int, title: Str, style: Style) {
   frame.put(0, row, "─".repeat(width), faint)
   frame.put(2, row, " {title} ", style)
+}
+
+// Every page says which cup this is, and of which deal.
+pub fn heading(current: Game, deal_title: Str) -> Text {
+  "Cup {current.cup} of {cups} · {deal_title}"
 }
 
 // Lists keys on the bottom row.
