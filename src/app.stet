@@ -2,7 +2,7 @@
 import ./arrange { is_drawn_from }
 import ./cards { Card, Season }
 import ./chain { Seat }
-import ./deal { Deal }
+import ./deal_name { DealName }
 import ./game { Game, Refusal, breaths_per_cup, hand_limit }
 import ./link { Fault, is_allowed, max_images }
 import ./poem_file
@@ -28,9 +28,10 @@ pub type Notice =
   | warning(Discard)
 
 pub type App {
-  pub readonly deal: Deal,
-  // The season that the player wants every deal to open in.
-  pub readonly season: Season? = none,
+  pub readonly deal_name: DealName,
+  // The season that the player wants every deal to open in. It's kept for the next game even when
+  // this deal's name has no need of it.
+  pub readonly chosen_season: Season? = none,
   pub readonly game: Game,
   pub readonly page: Page = :rules,
   // The verse at the top of the poem's page.
@@ -56,19 +57,23 @@ pub type App {
     @saved_as is none or @saved_as == old @saved_as or poem_file.save returned _
   }
 
-  claim every method { @season == old @season }
+  claim every method { @chosen_season == old @chosen_season }
 
   // The deal's name only changes along with the game that it gives.
   claim every method {
-    @deal == old @deal or @game == Game.new(@deal.seed, @deal.season)
+    @deal_name == old @deal_name or @game == Game.new(@deal_name.seed, @deal_name.season)
   }
 
-pub fn App.new(seed: u32, season: Season? = none) -> App {
-  claim result.season == season
-  claim result.game == Game.new(result.deal.seed, result.deal.season)
-  claim if season is some(chosen) { result.game.opens_in(chosen) }
+pub fn App.new(seed: u32, chosen_season: Season? = none) -> App {
+  claim result.chosen_season == chosen_season
+  claim result.game == Game.new(result.deal_name.seed, result.deal_name.season)
+  claim if chosen_season is some(season) { result.game.opens_in(season) }
 
-  App { deal: Deal.new(seed, season), season, game: Game.new(seed, season) }
+  App {
+    deal_name: DealName.new(seed, chosen_season),
+    chosen_season,
+    game: Game.new(seed, chosen_season),
+  }
 }
 
 // Turns to a page, or back to the garden if that page is already open. A finished poem opens at its
@@ -108,19 +113,19 @@ pub fn App.notice_text(self) -> Text {
   }
 }
 
-// The deals go round, so the largest is followed by 0.
-pub fn App.deal_again(edit self) {
-  claim @game == Game.new(@deal.seed, @deal.season)
-  claim if @season is some(chosen) { @game.opens_in(chosen) }
+// The next game has the next number. The numbers go round, so the largest is followed by 0.
+pub fn App.start_next_game(edit self) {
+  claim @game == Game.new(@deal_name.seed, @deal_name.season)
+  claim if @chosen_season is some(chosen) { @game.opens_in(chosen) }
 
-  self = App { ..App.new(@deal.seed +% 1, @season), page: :garden }
+  self = App { ..App.new(@deal_name.seed +% 1, @chosen_season), page: :garden }
 }
 
 pub fn App.save(edit self) {
-  claim before poem_file.save(poem, deal, saved_as) {
+  claim before poem_file.save(poem, deal_name, saved_as) {
     (old @game).is_over()
       and poem == old @game.chain
-      and deal == old @deal
+      and deal_name == old @deal_name
       and saved_as == old @saved_as
   }
 
@@ -133,7 +138,7 @@ pub fn App.save(edit self) {
   }
 
   if @page is not :poem { @toggle(:poem) }
-  @saved_as = poem_file.save(@game.chain, @deal, @saved_as) catch e {
+  @saved_as = poem_file.save(@game.chain, @deal_name, @saved_as) catch e {
     @saved_as = none
     @remark("Not saved: {e}")
     return

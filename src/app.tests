@@ -1,7 +1,7 @@
 import ./samples { positions, your_topic }
 
-pub fn playing(current: Game, deal: Deal = Deal.new(1)) -> App {
-  App { deal, game: current, page: :garden }
+pub fn playing(current: Game, deal_name: DealName = DealName.new(1)) -> App {
+  App { deal_name, game: current, page: :garden }
 }
 
 // Returns the state with this verse arranged, wherever its cards really are.

@@ -265,11 +265,11 @@ pub fn before_fireflies(
   chain.add(:shonagon, [:hazy_moon, :waterfall, :parting], first_cup)
   placed = chain.verses.flat_map(verse => verse.cards) + [:fireflies, :cuckoo]
   var deck = Card.all.filter(card => not placed.has(card))
-  stream = deal(edit deck, 5)
+  stream = take_cards(edit deck, 5)
   var poets = copy Game.new(1).poets
   for seat in Seat.all {
     has_answered = have_rivals_answered and seat != :you
-    poets[Int(seat)] = Poet { hand: deal(edit deck, 2), has_answered, cups_drunk: cup - 2 }
+    poets[Int(seat)] = Poet { hand: take_cards(edit deck, 2), has_answered, cups_drunk: cup - 2 }
   }
 
   poets[Int(Seat.you)].hand.insert(0, :fireflies)

@@ -92,9 +92,9 @@ fn draw_reason_and_deal(edit frame: Frame, row: Int, state: App) {
 
 // The deal's season is left out if it would touch the `taken` columns at the start of its row.
 fn heading_beside(taken: Int, state: App) -> Text {
-  whole = paint.heading(state.game, state.deal.title())
+  whole = paint.heading(state.game, state.deal_name.title())
   if taken + tui.display_width(whole) < paint.width { return whole }
-  paint.heading(state.game, state.deal.short_title())
+  paint.heading(state.game, state.deal_name.short_title())
 }
 
 fn draw_water(edit frame: Frame, column: Int, row: Int, cells: Int, drift: Int) {

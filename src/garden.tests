@@ -1,6 +1,6 @@
 import ./chain { first_cup }
 import ./cards { Season }
-import ./deal { Deal }
+import ./deal_name { DealName }
 import ./samples {
   cells, expect_marks, notes_on_cards, on_cards, positions, reason_on, rows_of, your_topic,
 }
@@ -121,7 +121,7 @@ fn expect_prompt(row: Str, state: App) {
 
 fn expect_topics(rows: [Text], state: App) {
   (current, verses) = (state.game, state.game.chain.verses)
-  expect rows[6].ends_with(" Cup {current.cup} of 5 · deal {state.deal.seed}")
+  expect rows[6].ends_with(" Cup {current.cup} of 5 · deal {state.deal_name.seed}")
   expect rows[7].starts_with("near ") and rows[7].ends_with(" upstream") and rows[7].count("★") == 1
   for at, topic in current.topics {
     mark = if at + 1 == current.cup { "★" } else { "" }
@@ -197,9 +197,9 @@ fn expect_name_beside_reason(state: App, season: Season) -> Int {
     expect "{rows[5]} {beside}".trim() == "{poem.reason_at(poem.verses.size - 1)}"
   }
 
-  whole = "deal {state.deal.seed} in {season}"
+  whole = "deal {state.deal_name.seed} in {season}"
   spaces = 80 - "{beside.trim()}Cup 1 of 5 · {whole}".char_count()
-  expect name == if spaces > 0 { whole } else { "deal {state.deal.seed}" }
+  expect name == if spaces > 0 { whole } else { "deal {state.deal_name.seed}" }
   spaces
 }
 
@@ -214,7 +214,7 @@ test "a deal's season is left out just while it would touch the reason" {
   current = game.position(poem, [], :summer)
   seeds: [u32; 3] = [1_000_000, 10_000_000, 100_000_000]
   spaces = seeds.map(
-    seed => expect_name_beside_reason(app.playing(current, Deal.new(seed, :spring)), :spring)
+    seed => expect_name_beside_reason(app.playing(current, DealName.new(seed, :spring)), :spring)
   )
   expect spaces == [1, 0, -1]
 }

@@ -11,7 +11,7 @@ pub fn handle(edit state: App, event: tui.Event, is_page_shown: Bool) -> Bool {
     if not state.confirm(discard) { return true }
     match discard {
       :quit => ui.quit()
-      :deal => state.deal_again()
+      :next_game => state.start_next_game()
       :interrupt => return false  // term_ui then ends the game, as interrupted.
     }
   } else {
@@ -28,7 +28,7 @@ fn discard_of(event: tui.Event, state: App, is_page_shown: Bool) -> Discard? {
   match event {
     :key(:char('q'), :plain) => :quit
     :key(:char('c'), :ctrl) => :interrupt
-    :key(:char('n'), :plain) if is_page_shown and state.game.is_over() => :deal
+    :key(:char('n'), :plain) if is_page_shown and state.game.is_over() => :next_game
     else => none
   }
 }

@@ -66,7 +66,7 @@ fn draw(edit frame: Frame, state: App, drift: Int) {
   // The garden needs these two rows for itself.
   if state.page is not :garden {
     page.put(0, 0, "Before the Cup Arrives", paint.strong)
-    paint.put_right(edit page, 0, paint.heading(state.game, state.deal.title()), paint.faint)
+    paint.put_right(edit page, 0, paint.heading(state.game, state.deal_name.title()), paint.faint)
     page.put(0, page.rows - 2, state.notice_text(), paint.lacquer)
   }
 

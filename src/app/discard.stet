@@ -5,7 +5,7 @@ part of app
 // What q, n and Ctrl-C each ask for.
 pub table Discard | request: Str {
   quit            | "Press q again to quit anyway."
-  deal            | "Press n again to deal anyway."
+  next_game       | "Press n again to deal anyway."
   interrupt       | "Press Ctrl-C again to quit."
 }
 

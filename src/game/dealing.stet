@@ -27,7 +27,7 @@ pub fn Game.new(seed: u32, season: Season? = none) -> Game {
   // The season comes in after the shuffle, so that every other card lies where the seed put it.
   opening = if season is some(chosen) { opening_of(chosen) } else { drawn }
   trade(edit deck, opening, drawn)
-  stream = deal(edit deck, stream_size)
+  stream = take_cards(edit deck, stream_size)
   poets = deal_hands(edit deck)
 
   // The topics are drawn last, so that they don't change the cards that a deal gives.
@@ -59,10 +59,10 @@ fn deal_hands(edit deck: List<Card>) -> [Poet; 4] {
   }
 
   [
-    Poet { hand: deal(edit deck, starting_hand) },
-    Poet { hand: deal(edit deck, starting_hand) },
-    Poet { hand: deal(edit deck, starting_hand) },
-    Poet { hand: deal(edit deck, starting_hand) },
+    Poet { hand: take_cards(edit deck, starting_hand) },
+    Poet { hand: take_cards(edit deck, starting_hand) },
+    Poet { hand: take_cards(edit deck, starting_hand) },
+    Poet { hand: take_cards(edit deck, starting_hand) },
   ]
 }
 

@@ -13,7 +13,7 @@ pub spec fn has_no_repeats(cards: [Card]) -> Bool {
   }
 }
 
-fn deal(edit deck: List<Card>, count: Size) -> List<Card> {
+fn take_cards(edit deck: List<Card>, count: Size) -> List<Card> {
   require count <= deck.size
   claim result.size == count
   claim every card in Card.all {
