@@ -128,8 +128,8 @@ proof fn part_has_no_more_seasons(part: [Card], verse: [Card], themes: [Theme]) 
     if carries(part, theme) { carries(verse, theme) }
   }
 
-  claim themes.count(theme => theme.is_season and carries(part, theme))
-    <= themes.count(theme => theme.is_season and carries(verse, theme))
+  claim themes.count(theme => theme.is_season() and carries(part, theme))
+    <= themes.count(theme => theme.is_season() and carries(verse, theme))
 }
 
 // Most cards look back, and leaving those out first saves most of a search.

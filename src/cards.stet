@@ -1,28 +1,33 @@
 // The deck. There's one card for each pair of themes, except that no card has two seasons.
 
-pub table Theme | is_season: Bool {
-  spring        | true
-  summer        | true
-  autumn        | true
-  winter        | true
-  night         | false
-  water         | false
-  hills         | false
-  travel        | false
-  love          | false
-  temple        | false
-  home          | false
-  birds         | false
-  wind          | false
-  memory        | false
+pub type Theme =
+  | spring
+  | summer
+  | autumn
+  | winter
+  | night
+  | water
+  | hills
+  | travel
+  | love
+  | temple
+  | home
+  | birds
+  | wind
+  | memory
+
+// All that the code knows about the seasons comes from this table, which is in the order of the
+// year. `opening` is the verse that the host begins with in that season.
+pub table Season | theme: Theme | opening: [Card; 3] {
+  spring         | :spring      | [:hazy_moon, :petal_raft, :heron]
+  summer         | :summer      | [:fireflies, :rice_planting, :fishing_boats]
+  autumn         | :autumn      | [:silver_grass, :wild_geese, :gulls]
+  winter         | :winter      | [:snowy_peak, :woodsmoke, :charcoal_fire]
 }
 
-pub table Season | theme: Theme {
-  spring         | :spring
-  summer         | :summer
-  autumn         | :autumn
-  winter         | :winter
-}
+pub fn Season.next(self) -> Season { Season.all[(Int(self) + 1) % Season.all.size] }
+
+pub fn Theme.is_season(self) -> Bool { Season.all.any(season => season.theme == self) }
 
 pub Season is Shown, FromText {
   misfit = "has to be spring, summer, autumn or winter"

@@ -59,8 +59,9 @@ test "a card that the host takes from the deck or a hand is replaced there" {
 }
 
 test "the host's verses keep to one season" {
-  for opening in openings {
-    expect Theme.all.count(theme => theme.is_season and link.has_theme(opening, theme)) == 1
+  for season in Season.all {
+    expect Theme.all.count(theme => theme.is_season() and link.has_theme(season.opening, theme))
+      == 1
   }
 }
 
@@ -79,7 +80,9 @@ test "the seasons go on from the host's, and any two other themes can come betwe
   expect years.has([:autumn, :winter, :spring, :summer])
   expect years.has([:winter, :spring, :summer, :autumn])
   expect between.size == 90
-  expect between.all(((one, other)) => one != other and not one.is_season and not other.is_season)
+  expect between.all(
+    ((one, other)) => one != other and not one.is_season() and not other.is_season()
+  )
 }
 
 test "a card that's drafted leaves the stream, and the others float down" {

@@ -38,7 +38,7 @@ pub spec fn is_allowed(verse: [Card], last: [Card], before: [Card]) -> Bool {
   1 <= verse.size <= 3
     and links_and_leaves(verse, last, before)
     and leaves_an_opening(verse, last)
-    and Theme.all.count(theme => theme.is_season and carries(verse, theme)) <= 1
+    and Theme.all.count(theme => theme.is_season() and carries(verse, theme)) <= 1
 }
 
 pub fn has_theme(verse: [Card], theme: Theme) -> Bool {
@@ -59,7 +59,7 @@ pub fn fault(verse: [Card], last: [Card], before: [Card]) -> Fault? {
     return :looks_back(stale)
   }
 
-  if Theme.all.count(theme => theme.is_season and has_theme(verse, theme)) > 1 {
+  if Theme.all.count(theme => theme.is_season() and has_theme(verse, theme)) > 1 {
     return :two_seasons
   }
 

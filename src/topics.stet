@@ -1,11 +1,11 @@
 // The theme that each of the five cups carries.
 import random
-import ./cards { Card, Theme }
-import ./link { carries, has_theme }
+import ./cards { Card, Season, Theme }
+import ./link { carries }
 
-const seasons = [Theme.spring, :summer, :autumn, :winter]
-const other_themes = Theme.all.filter(theme => not theme.is_season)
+const other_themes = Theme.all.filter(theme => not theme.is_season())
 
+// This gives the year's order a second time on purpose, so that the proofs check the table's.
 spec fn is_next_season(season: Theme, next: Theme) -> Bool {
   (season, next) is (:spring, :summer)
     | (:summer, :autumn)
@@ -20,23 +20,21 @@ pub spec fn follow_the_host(topics: [Theme; 5], opening: [Card]) -> Bool {
   })
     and is_next_season(topics[0], topics[2])
     and is_next_season(topics[2], topics[4])
-    and not topics[1].is_season
-    and not topics[3].is_season
+    and not topics[1].is_season()
+    and not topics[3].is_season()
     and topics[1] != topics[3]
 }
 
-pub fn choose(opening: [Card], edit rng: random.Rng) -> [Theme; 5] {
-  claim follow_the_host(result, opening)
+pub fn choose(host: Season, edit rng: random.Rng) -> [Theme; 5] {
+  claim follow_the_host(result, host.opening)
 
-  host = seasons.find_where(season => has_theme(opening, season))
-    else panic("the host's verse has a season")
   second = rng.below(other_themes.size)
   fourth = (second + 1 + rng.below(other_themes.size - 1)) % other_themes.size
   [
-    seasons[(host + 1) % 4],
+    host.next().theme,
     other_themes[second],
-    seasons[(host + 2) % 4],
+    host.next().next().theme,
     other_themes[fourth],
-    seasons[(host + 3) % 4],
+    host.next().next().next().theme,
   ]
 }

@@ -1,14 +1,6 @@
 // How a number, and perhaps a season, become the start of a game.
 part of game
 
-// The host begins with one of these. There's one for each season, in order.
-const openings: [[Card; 3]; 4] = [
-  [:hazy_moon, :petal_raft, :heron],
-  [:fireflies, :rice_planting, :fishing_boats],
-  [:silver_grass, :wild_geese, :gulls],
-  [:snowy_peak, :woodsmoke, :charcoal_fire],
-]
-
 const starting_hand = 3
 
 // Without a season, the seed chooses the host's verse too.
@@ -21,22 +13,23 @@ pub fn Game.new(seed: u32, season: Season? = none) -> Game {
   }
 
   var rng = random.new(seed)
-  drawn = openings[rng.below(openings.size)]
-  var deck = shuffled_without(drawn, edit rng)
+  drawn = Season.all[rng.below(Season.all.size)]
+  var deck = shuffled_without(drawn.opening, edit rng)
 
-  // The season comes in after the shuffle, so that every other card lies where the seed put it.
-  opening = if season is some(chosen) { opening_of(chosen) } else { drawn }
-  trade(edit deck, opening, drawn)
+  // A chosen season comes in after the shuffle, so that every other card lies where the seed put
+  // it.
+  host = season else drawn
+  trade(edit deck, host.opening, drawn.opening)
   stream = take_cards(edit deck, stream_size)
   poets = deal_hands(edit deck)
 
   // The topics are drawn last, so that they don't change the cards that a deal gives.
-  Game { deck, stream, poets, chain: begin_poem(opening), topics: topics.choose(opening, edit rng) }
+  Game { deck, stream, poets, chain: begin_poem(host), topics: topics.choose(host, edit rng) }
 }
 
 // Returns every card but the host's, in a random order.
 fn shuffled_without(opening: [Card; 3], edit rng: random.Rng) -> List<Card> {
-  proved require openings.has(opening)
+  proved require is_an_opening(opening)
   claim result.size >= 82
   claim every card in Card.all { copies_in(result, card) + copies_in(opening, card) == 1 }
 
@@ -67,30 +60,28 @@ fn deal_hands(edit deck: List<Card>) -> [Poet; 4] {
 }
 
 // Returns a poem that has only the host's verse.
-fn begin_poem(opening: [Card; 3]) -> Chain {
-  proved require openings.has(opening)
-  claim result.verses.size == 1 and result.verses[0].cards == opening[..]
+fn begin_poem(host: Season) -> Chain {
+  claim result.verses.size == 1 and result.verses[0].cards == host.opening[..]
+  claim is_opening_of(result.verses[0].cards, host)
   claim not result.is_dead()
   claim every card in Card.all {
-    result.verses.sum(verse => copies_in(verse.cards, card)) == copies_in(opening, card)
+    result.verses.sum(verse => copies_in(verse.cards, card)) == copies_in(host.opening, card)
   }
 
-  poem = Chain.new(copy opening[..])
+  poem = Chain.new(copy host.opening[..])
   proof the_host_can_be_followed(poem)
   poem
 }
 
-// The verse is one of the host's four, and has this season and no other.
-spec fn is_opening_of(verse: [Card], season: Season) -> Bool {
-  (any opening in openings { verse == opening[..] }) and every theme in Theme.all {
-    (theme.is_season and carries(verse, theme)) == (theme == season.theme)
-  }
+spec fn is_an_opening(verse: [Card]) -> Bool {
+  any season in Season.all { verse == season.opening[..] }
 }
 
-fn opening_of(season: Season) -> [Card; 3] {
-  claim is_opening_of(result, season)
-
-  openings[Int(season)]
+// The verse is one of the host's four, and has this season and no other.
+spec fn is_opening_of(verse: [Card], season: Season) -> Bool {
+  is_an_opening(verse) and every theme in Theme.all {
+    (theme.is_season() and carries(verse, theme)) == (theme == season.theme)
+  }
 }
 
 pub spec fn Game.opens_in(self, season: Season) -> Bool {
@@ -128,7 +119,7 @@ fn substitute(deck: [Card], opening: [Card; 3], unused: [Card; 3]) -> List<Card>
 
 // The host takes the cards of `opening` from the deck, and gives back those of `unused`.
 fn trade(edit deck: List<Card>, opening: [Card; 3], unused: [Card; 3]) {
-  proved require openings.has(opening) and openings.has(unused)
+  proved require is_an_opening(opening) and is_an_opening(unused)
   proved require every card in Card.all { copies_in(deck, card) + copies_in(unused, card) == 1 }
   claim every card in Card.all { copies_in(deck, card) + copies_in(opening, card) == 1 }
   claim deck.size == (old deck).size

@@ -7,7 +7,7 @@ pub proof fn a_season_leaves_cups_two_and_four(seed: u32, season: Season) {
 }
 
 proof fn the_host_can_be_followed(poem: Chain) {
-  require poem.verses.size == 1, any opening in openings { poem.last().cards == opening[..] }
+  require poem.verses.size == 1, is_an_opening(poem.last().cards)
   claim not poem.is_dead()
 
   // This verse could follow any of the openings.
