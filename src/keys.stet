@@ -45,6 +45,7 @@ fn key_of(event: tui.Event) -> Key? {
 // Acts on any key but those that discard the poem.
 pub fn press(edit state: App, key: Key) {
   match key {
+    :char('n') => {}  // It does nothing until the game is over.
     :char('p') => state.toggle(:poem)
     :char('r') => state.toggle(:rivals)
     :char('?') => state.toggle(if state.page is :points { :garden } else { :rules })

@@ -45,6 +45,17 @@ test "n deals again only after the end, and asks first if the poem isn't saved" 
   expect player.press("sn").contains("Cup 1 of 5 · deal 1")
 }
 
+test "before the end, n says nothing, even while you choose a card to let go" {
+  var player = Player.new(41)
+  for _ in 0..2 {
+    _ = player.press("1 ")
+    player.hurry_rivals()
+  }
+
+  screen = player.press("1")
+  expect screen.contains("Which card do you let go?") and player.press("n") == screen
+}
+
 test "Ctrl-C asks just when q would, on any page and in a window that's too small" {
   var player = Player.new(41)
   stage = each("dealt", "begun", "finished", "saved")
