@@ -14,8 +14,7 @@
 ## Other rules
 ### Cards and verses
 - The deck has 85 cards: one for each pair of 14 themes, except for pairs of seasons.
-- The host opens with one of four verses. Each poet starts with three cards, and you go first.
-- A hand holds five cards, lies face up, and is kept from one cup to the next.
+- The host has four openings, one for each season.
 - If `--season` changes a deal's opening, the first card of the deal's own opening lies where the new one's first card would have, and likewise the second and the third.
 - The linking rule binds whole verses. An image that connects with the image just before it earns points, but doesn't have to.
 - A poet may answer their own verse.
@@ -31,7 +30,6 @@
 
 ### The end and the poem
 - When the chain is dead, the poem's page and the garden say that no card is left that can link, unless that verse was the game's last answer anyway.
-- Poets with the same points share the prize.
 - After the end, the garden says who won, and invites no move. Its cards have no keys or prices, a verse that you were arranging is put away, and it says nothing of the measure or a barred topic.
 - The poem's page and the saved poem mark each cup's first verse with the cup's number and topic. A cup for which nobody recited has no mark.
 - The garden leaves the season out of a deal's name just while there'd be no space between it and the reason on its row.
@@ -39,7 +37,6 @@
 - A save that fails says "Not saved" and why. The poem's earlier name is forgotten, so the next s takes the first free one.
 
 ### Keys
-- n deals the next number.
 - While the window is too small, you can only quit.
 - Esc counts however soon another key follows it, so Alt and a key count as Esc and then that key. Ctrl-H is Backspace. Text that the terminal marks as pasted is ignored.
 - q, n and Ctrl-C each confirm only their own warning. Another key withdraws it, but pasted text doesn't, and nor does a combination that the game doesn't use, such as Ctrl-L.

@@ -1,19 +1,36 @@
 # Before the Cup Arrives
 
-A card drafting game of linked verse, for a terminal of at least 80 by 24. You sit by a garden stream in old Kyoto with three computer poets. Draft images from the water, and before the cup reaches you, recite a verse that links to the last one and leaves the one before that behind.
+This is a card drafting game of linked verse, which you play in a terminal. You sit by a garden stream in old Kyoto with three computer poets, and write one poem together. You draft images from the water, and before the floating cup reaches you, you recite a verse that links to the last one and leaves the one before that behind. Good links score points, and you can save the finished poem.
+
+## Your first verse
+You need Stet, and a terminal of at least 80 by 24. Build the game in this folder, and start deal 1:
 
     stet build
-    tmp/main                  # a fresh deal
-    tmp/main --seed 42        # the same deal each time
-    tmp/main --season winter  # the host opens in winter
+    tmp/main --seed 1
 
-`--season` takes spring, summer, autumn or winter, in any capitals, with or without `--seed`, and it holds when n deals again. The deal's number still gives the cards, and the topics of cups 2 and 4. But the host needs three cards for that season's verse, so wherever the number puts those, you'll find the three from the verse that it replaced. If your season has changed the opening, the screen and the saved poem name it, as in "deal 41 in summer".
+1. The game opens on its rules. Press Enter to go to the garden. The host has begun the poem with a verse whose themes are Autumn, Birds and Wind.
+2. Press 2 to take High pass from the stream. It costs two of your six breaths.
+3. Press a and then d to arrange Inn rooster and High pass. The rooster has Birds, so it links. The garden shows your verse, and what it would score:
+
+       a rooster wakes the whole inn / past this peak, another peak
+
+       +12 = 3 link (Birds) + 3 measure + 4 flow (Birds Travel)
+       + 2 fresh (Hills Travel)
+
+4. Press Enter to recite it. You have 12 points, and it's Komachi's turn.
+
+Play on, or press q twice to quit. Run `tmp/main` by itself for a fresh deal.
 
 ## How to play
+Each card is an image with two themes. The host opens the poem, each poet starts with three cards, and you go first. A hand holds five cards, lies face up, and is kept from one cup to the next.
+
 Five cups float down, one after another, and each is six breaths away. Whoever has spent the fewest breaths goes next. On your turn, take a card from the stream, and then recite or wait. The nearest card costs one breath and the farthest five. You can also recite without taking a card. If the cup arrives and you have no verse, you drink it and score nothing.
 
-A verse is one to three cards from your hand, in order, of one season at most. It has to share a theme with the last verse, share none with the verse before that, and bring a fresh theme for the next poet. Three cards are read as lines of 5, 7 and 5 syllables, and two as 7 and 7. The most points wins. If no card is left that can link, the game ends early, and the points stand.
+A verse is one to three cards from your hand, in order, of one season at most. It has to share a theme with the last verse, share none with the verse before that, and bring a fresh theme for the next poet. Three cards are read as lines of 5, 7 and 5 syllables, and two as 7 and 7.
 
+After the fifth cup, the poet with the most points wins, and poets who tie share the prize. If no card is left that can link, even deep in the deck, the game ends early, and the points stand.
+
+### Points
 Each cup has a topic. Cups 1, 3 and 5 carry the three seasons after the host's, and cups 2 and 4 two other themes. The garden shows all five, and ★ marks the present one and the cards that have it. Nobody has to use the topic, and it's barred like any theme while it's in the verse before last. A verse is in measure if it has two cards after a verse of three, or three after a verse of one or two.
 
 | Points | For |
@@ -24,6 +41,7 @@ Each cup has a topic. Cups 1, 3 and 5 carry the three seasons after the host's, 
 | 1, fresh | each theme that the last verse doesn't have |
 | 5, topic | a verse that has the topic of the cup it answers, once |
 
+### Keys
 | Key | What it does |
 |-|-|
 | 1 to 5 | Take that card from the stream |
@@ -34,15 +52,24 @@ Each cup has a topic. Cups 1, 3 and 5 carry the three seasons after the host's, 
 | x | Drink the cup |
 | p, r, ? | Show the poem with the reason for each link, the rivals' hands, or the rules |
 | s | Save the finished poem in the working folder, as poem-42.txt for deal 42 |
-| n | Deal again after the end |
+| n | Start a game with the next deal, after the end |
 | q, Ctrl-C | Quit. Like n, they ask first once a move has been made, unless the poem is saved |
 
 A line feed, or Ctrl-J, is Enter too, so a carriage return and then a line feed are two Enters. On a terminal that's set to send both, the Enter that leaves a page also recites any verse that you've arranged.
 
+### Saving a poem again
 If you press s for a poem that's been saved, and nothing has its name any more, it's written again under that name. The game goes by the name alone, and only when you press s. So if something else has taken the name, nothing is written, and the poem still counts as saved. And if you delete the file and don't press s, you can quit or deal again without being asked. If saving fails, the poem is as if never saved.
 
+### Choosing a deal
+A deal is how a game starts: where each card lies, and the five topics. Each deal has a number, which every page shows.
+
+    tmp/main --seed 42        # the same deal each time
+    tmp/main --season winter  # the host opens in winter
+
+`--season` takes spring, summer, autumn or winter, in any capitals, with or without `--seed`, and it holds when n deals again. The deal's number still gives the cards, and the topics of cups 2 and 4. But the host needs three cards for that season's verse, so wherever the number puts those, you'll find the three from the verse that it replaced. If your season has changed the opening, the screen and the saved poem name it, as in "deal 41 in summer".
+
 ## What's proved
-The proofs cover the game's rules. They don't cover how your options and keys reach the game, or how it's put on the screen and into the saved poem's text. Those are only tested.
+`stet prove` proves the game's rules, for every deal and every way of playing it. The proofs don't cover how your options and keys reach the game, or how it's put on the screen and into the saved poem's text. Those are only tested.
 
 To answer a cup is to recite a verse or to drink. The host's verse opens the poem, and scores for nobody.
 
@@ -61,13 +88,13 @@ To answer a cup is to recite a verse or to drink. The host's verse opens the poe
 The compiler checks that the program's only way to touch a file is a call that creates a new one, and never replaces one.
 
 ## What's only tested
-- The rivals' judgment: that they work out what each pick leaves you, take what would help you, don't let a verse's card go and then drink, keep cards for the next topic, and play to their tempers. Over 200 deals, at least seven in ten of their verses have to be in measure, and they may drink one cup in six at most.
-- The shuffle, and that any two of the ten other themes can be the topics of cups 2 and 4.
-- That the name on each page and in the saved poem gives the deal that you played, and that the garden only shortens it to keep a reason whole.
-- That the same number and season give the same deal, in which the two openings have traded places and no other card has moved. Without a season, 3,000 deals are checked against what they have always been.
-- The screens. At every move of generated games, the garden, the poem and the rivals' hands are compared with the game, and have to fit 80 by 24. That includes the topics and their stars, a barred topic, the measure, and where each cup's verses begin. The longest reasons are shown whole. The verse that you're arranging is shown whole for every length of line, with its reason or its fault, and "eyeing you" is shown beside every card and answer. A finished game says who won, and why if it ended early, and invites no move.
-- The keys. Each key that makes a move is tried at every point of those games. None is lost if they come fast, Enter does the same if it's sent as a line feed, and nothing moves while the garden is out of sight. Once a move has been made, no single key discards an unsaved poem, on any page or in a window that's too small.
-- The wording of reasons and refusals, and the rivals' pauses.
-- The text and the name of the saved poem, even when the disk fails, several games save at once, or the folder changes between two presses of s.
+`stet test --scripts` checks these on chosen cases and generated games.
 
-The syllables were counted by hand, and the only colors that are tested are those of a card's themes, your name, whose turn it is and a cup that's near.
+- **Dealing.** Any card can be dealt to you, and any two of the ten other themes can be the topics of cups 2 and 4. The same number and season give the same deal, and a season moves no cards but those of the two openings. The first 3,000 numbers keep their deals from one version to the next.
+- **Rivals.** They work out what each pick leaves you, take what would help you, keep cards for the next topic, and play to their tempers. They don't let a verse's card go and then drink, and they pause before they move. Over 200 deals, at least seven in ten of their verses are in measure, and they drink one cup in six at most.
+- **Screens.** At every move, the garden, the poem and the rivals' hands agree with the game and fit 80 by 24. Even the longest verses and reasons are shown whole. A finished game says who won, and why if it ended early. The deal's name on each page gives the deal that you're playing, and the garden only shortens it to keep a reason whole.
+- **Words.** Each reason, and each refusal of a move or a verse, is worded as it should be.
+- **Keys.** Each key makes the move that it stands for, however fast it comes and however the terminal sends it. Nothing moves while the garden is out of sight. Once a move has been made, no single key discards an unsaved poem.
+- **Saved poems.** The file has the right name, heading and text, even when the disk fails, several games save at once, or the folder changes between two presses of s.
+
+The syllables were counted by hand. The only colors that are tested are those of a card's themes, your name, whose turn it is, a cup that's near and a verse's fault.

@@ -9,6 +9,7 @@ import ./player { Player }
 // In deal 1 the host leaves Autumn, Birds and Wind open. You hold Inn rooster, Frosty stars and
 // Peach buds, and the stream begins with Rice planting, High pass and Snow tracks.
 
+// This is the example in README.md.
 test "a verse shows its words and its reason, before and after it's recited" {
   var player = Player.new(1)
   reason = "+12 = 3 link (Birds) + 3 measure + 4 flow (Birds Travel)\n+ 2 fresh (Hills Travel)"
