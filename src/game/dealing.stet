@@ -16,8 +16,7 @@ pub fn Game.new(seed: u32, season: Season? = none) -> Game {
   drawn = Season.all[rng.below(Season.all.size)]
   var deck = shuffled_without(drawn.opening, edit rng)
 
-  // A chosen season comes in after the shuffle, so that every other card lies where the seed put
-  // it.
+  // A chosen season comes in after the shuffle, so that no other card moves.
   host = season else drawn
   trade(edit deck, host.opening, drawn.opening)
   stream = take_cards(edit deck, stream_size)
